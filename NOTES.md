@@ -1,0 +1,19 @@
+# Notes
+
+## Open questions about the spec
+- **Which counts more, parts or time?** The spec asks for as few parts off as possible, and also
+  gives each removal a time. Here parts come first, and time breaks a tie, both for the player and
+  for the mechanic.
+- **Does a rattle say which part it is?** That would leave nothing to work out. Here the player
+  hears only what the part is made of.
+
+## Rules that must always hold
+1. A part comes off only after everything covering it is off, and goes back only after everything
+   under it is back.
+2. The game never cheats. The empty hole is fixed when the job starts, and each rattle follows from
+   that hole and the parts now in place. A part that's being pressed on never rattles.
+3. My notes never rule out the real hole, and never keep one that the evidence rules out.
+4. The mechanic never peeks. Two jobs that have looked and sounded the same get the same hint.
+5. A hint is always a move that I can make, and following the hints always finishes the job.
+6. A move that's refused costs me nothing and changes nothing.
+7. A job is done only when the screw is in its own hole and every part is back on.
