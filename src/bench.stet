@@ -1,0 +1,144 @@
+// A machine on the workbench, with some of its parts off. This has the rules of the puzzle: which
+// moves can be made, and what each one would reveal if a given hole were the empty one.
+import ./machine { HoleId, Machine, Material, Motion, PartId }
+
+pub type Move = listen(Motion) | take_off(PartId) | put_on(PartId) | fit(HoleId)
+
+pub type Outcome =
+  | silence
+  | rattle(Material)
+  | no_screw_missing    // A part came off, and its holes were all filled.
+  | empty_hole(HoleId)  // A part came off, and this hole of its own was empty.
+  | back_on
+  | hole_taken
+  | screw_fitted
+
+pub type Refusal =
+  | is_off(PartId)
+  | is_on(PartId)
+  | is_covered(PartId)
+  | has_gap_below(PartId)
+  | no_screw_left
+
+pub type Bench {
+  pub readonly machine: Frozen<Machine>,
+  pub readonly is_off: List<Bool>,
+  pub readonly is_screw_fitted: Bool = false,
+}
+  claim @is_off.size == @machine.parts.size
+  // No part is ever off while one that covers it is on.
+  claim every upper in 0..@is_off.size {
+    every lower in 0..@is_off.size {
+      if @machine.covers(upper, lower) and @is_off[lower] { @is_off[upper] }
+    }
+  }
+
+pub fn Bench.new(take machine: Machine) -> Bench {
+  claim not result.is_screw_fitted and not result.is_off.has(true)
+
+  is_off = List.filled(machine.parts.size, false)
+  Bench { machine: Frozen.of(machine), is_off }
+}
+
+// Returns the parts in place that cover this one.
+pub fn Bench.parts_over(self, part: PartId) -> List<PartId> {
+  @machine.part_ids().filter(upper => not @is_off[upper] and @machine.covers(upper, part))
+}
+
+// Returns the parts that are off, and belong under this one.
+pub fn Bench.gaps_under(self, part: PartId) -> List<PartId> {
+  @machine.part_ids().filter(lower => @is_off[lower] and @machine.covers(part, lower))
+}
+
+pub fn Bench.is_pressed(self, part: PartId) -> Bool {
+  @machine.parts[part].pressed_by.any(presser => not @is_off[presser])
+}
+
+pub fn Bench.is_finished(self) -> Bool {
+  claim result == (@is_screw_fitted and every is_off in @is_off { not is_off })
+
+  @is_screw_fitted and not @is_off.has(true)
+}
+
+fn Bench.refusal_to_reach(self, part: PartId) -> Refusal? {
+  if @is_off[part] { return :is_off(part) }
+  if not @parts_over(part).is_empty() { return :is_covered(part) }
+  none
+}
+
+// Returns why a move can't be made, or none if it can.
+pub fn Bench.refusal(self, move: Move) -> Refusal? {
+  claim (result is none) == @allows(move)
+
+  match move {
+    :listen(_) => none
+    :take_off(part) => @refusal_to_reach(part)
+    :put_on(part) if not @is_off[part] => :is_on(part)
+    :put_on(part) if not @gaps_under(part).is_empty() => :has_gap_below(part)
+    :put_on(_) => none
+    :fit(_) if @is_screw_fitted => :no_screw_left
+    :fit(hole) => @refusal_to_reach(@machine.holes[hole].part)
+  }
+}
+
+pub spec fn Bench.allows(self, move: Move) -> Bool {
+  match move {
+    :listen(_) => true
+    :take_off(part) => @is_exposed(part)
+    :put_on(part) => part < @is_off.size and @is_off[part] and every lower in 0..@is_off.size {
+      if @machine.covers(part, lower) { not @is_off[lower] }
+    }
+    :fit(hole) =>
+      not @is_screw_fitted and hole < @machine.holes.size and @is_exposed(@machine.holes[hole].part)
+  }
+}
+
+spec fn Bench.is_exposed(self, part: PartId) -> Bool {
+  part < @is_off.size and not @is_off[part] and every upper in 0..@is_off.size {
+    if @machine.covers(upper, part) { @is_off[upper] }
+  }
+}
+
+// Returns what a move would reveal, if the leftover screw came from the hole `missing`.
+pub fn Bench.outcome(self, move: Move, missing: HoleId) -> Outcome {
+  spec loose = @machine.holes[missing].part
+
+  // It rattles just when the loose part is in place, is moved the way that its screw held it, and
+  // has nothing pressing on it. The sound is that part's own.
+  claim (result is :rattle(_))
+    == (move == :listen(@machine.holes[missing].motion)
+      and not @is_screw_fitted
+      and not @is_off[loose]
+      and every presser in @machine.parts[loose].pressed_by { @is_off[presser] })
+  claim if result is :rattle(material) { material == @machine.parts[loose].material }
+
+  // The screw goes into its own hole and no other.
+  claim (result is :screw_fitted) == (move == :fit(missing))
+
+  hole = @machine.holes[missing]
+  is_loose = not @is_screw_fitted and not @is_off[hole.part]
+  match move {
+    :listen(motion) if is_loose and motion == hole.motion and not @is_pressed(hole.part) =>
+      :rattle(@machine.parts[hole.part].material)
+    :listen(_) => :silence
+    :take_off(part) if is_loose and part == hole.part => :empty_hole(missing)
+    :take_off(_) => :no_screw_missing
+    :put_on(_) => :back_on
+    :fit(tried) => if tried == missing { :screw_fitted } else { :hole_taken }
+  }
+}
+
+pub fn Bench.apply(edit self, move: Move, outcome: Outcome) {
+  proved require @allows(move)
+  claim @machine == old @machine
+  claim @is_screw_fitted == (old @is_screw_fitted or outcome is :screw_fitted)
+
+  // Only the part that the move names comes off or goes on.
+  claim every part, is_off in @is_off {
+    is_off == (move == :take_off(part) or ((old @is_off)[part] and move != :put_on(part)))
+  }
+
+  if move is :take_off(part) { @is_off[part] = true }
+  if move is :put_on(part) { @is_off[part] = false }
+  if outcome is :screw_fitted { @is_screw_fitted = true }
+}

@@ -1,0 +1,66 @@
+// A machine as it was designed: its parts, how they're stacked and what each screw holds. The
+// player can see all of this, and none of it says which screw is missing.
+
+// A position in `Machine.parts`.
+pub type PartId = Size
+
+// A position in `Machine.holes`.
+pub type HoleId = Size
+
+pub type Motion = tilt | rock | shake
+
+// A loose part can be told apart only by what it's made of.
+pub table Material | sound: Str {
+  metal            | "ping"
+  plastic          | "clack"
+  rubber           | "thud"
+}
+
+// Where a part is in the side view. Row 0 is on top, and the part takes up `left..right`.
+pub data Place { row: Size, left: Size, right: Size }
+
+pub data Part {
+  name: Text,
+  material: Material,
+  seconds: Size,  // This is how long it takes to come off, and again to go back on.
+  place: Place,
+  pressed_by: List<PartId> = [],
+}
+
+// The screw in this hole holds `part` still against `motion`.
+pub data Hole { part: PartId, motion: Motion }
+
+// The parts are listed from the top row down.
+pub data Machine { name: Text, parts: List<Part>, holes: List<Hole> }
+  where every hole in holes { hole.part < parts.size },
+    every part in parts {
+      every presser in part.pressed_by { presser < parts.size }
+    }
+
+pub fn Place.covers(self, lower: Place) -> Bool {
+  // One place covers another if it's higher up, and they share a column.
+  claim if @row >= lower.row { not result }
+  claim if @left < @right and lower.left < lower.right {
+    result == (@row < lower.row and max(@left, lower.left) < min(@right, lower.right))
+  }
+
+  @row < lower.row and @left < lower.right and lower.left < @right
+}
+
+pub fn Machine.covers(self, upper: PartId, lower: PartId) -> Bool {
+  @parts[upper].place.covers(@parts[lower].place)
+}
+
+pub fn Machine.part_ids(self) -> List<PartId> {
+  claim result.size == @parts.size
+  claim every at, part in result { part == at }
+
+  List.filled_by(@parts.size, part => part)
+}
+
+pub fn Machine.hole_ids(self) -> List<HoleId> {
+  claim result.size == @holes.size
+  claim every at, hole in result { hole == at }
+
+  List.filled_by(@holes.size, hole => hole)
+}
