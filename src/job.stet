@@ -1,0 +1,79 @@
+// One repair, from the leftover screw to the closed machine. Only this module holds the answer.
+import ./bench { Move, Outcome }
+import ./evidence { Evidence }
+import ./machine { HoleId, Machine }
+
+pub const listening_seconds = 10
+pub const fitting_seconds = 20
+
+// Fewer parts is better, and time breaks a tie.
+pub data Cost { parts: Int = 0, seconds: Int = 0 }
+
+Cost is Ordered
+
+pub fn Cost.plus(self, other: Cost) -> Cost {
+  Cost { parts: @parts + other.parts, seconds: @seconds + other.seconds }
+}
+
+pub fn cost_of(machine: Machine, move: Move) -> Cost {
+  match move {
+    :listen(_) => Cost { seconds: listening_seconds }
+    :take_off(part) => Cost { parts: 1, seconds: machine.parts[part].seconds }
+    :put_on(part) => Cost { seconds: machine.parts[part].seconds }
+    :fit(_) => Cost { seconds: fitting_seconds }
+  }
+}
+
+pub data Step { move: Move, outcome: Outcome }
+
+pub type Job {
+  missing: HoleId,
+  pub readonly evidence: Evidence,
+  pub readonly steps: List<Step> = [],
+}
+  // The real hole is never ruled out.
+  claim @evidence.suspects.has(@missing)
+
+pub fn Job.new(take machine: Machine, missing: HoleId) -> Job {
+  require missing < machine.holes.size
+
+  Job { missing, evidence: Evidence.new(machine) }
+}
+
+// Makes a move, or fails with the Refusal that says why it can't be made.
+pub fn Job.play(edit self, move: Move) -> Outcome {
+  claim succeeds == (old @evidence.bench).allows(move)
+  claim if fails { identical(self, old self) }
+
+  // The answer never moves, and the outcome follows from it and the parts that were in place.
+  claim @missing == old @missing and @evidence.bench.machine == old @evidence.bench.machine
+  claim if succeeds { result == (old @evidence.bench).outcome(move, @missing) }
+
+  // The screw gets fitted only by trying its own hole.
+  claim if @evidence.bench.is_screw_fitted {
+    old @evidence.bench.is_screw_fitted or move == :fit(@missing)
+  }
+
+  if @evidence.bench.refusal(move) is some(refusal) { fail refusal }
+  outcome = @evidence.bench.outcome(move, @missing)
+  @evidence.record(move, outcome)
+  @steps.push(Step { move, outcome })
+  outcome
+}
+
+// Puts back every part that's off, from the bottom up.
+pub fn Job.reassemble(edit self) {
+  for part in reverse 0..@evidence.bench.is_off.size {
+    if not @evidence.bench.is_off[part] { continue }
+    _ = @play(:put_on(part)) catch _ { panic("the parts are listed from the top row down") }
+  }
+}
+
+pub fn Job.cost(self) -> Cost {
+  var total = Cost {}
+  for step in @steps {
+    total = total.plus(cost_of(@evidence.bench.machine, step.move))
+  }
+
+  total
+}
