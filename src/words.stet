@@ -1,4 +1,5 @@
 // How parts, holes, times and lists are written.
+import unicode/wrapping
 import ./machine { HoleId, Machine, PartId }
 
 pub fn letter(part: PartId) -> Text { "{Char(u8('A' + part))}" }
@@ -29,6 +30,14 @@ pub fn series(items: [Text], conjunction: Str) -> Text {
 }
 
 pub fn clock(seconds: Int) -> Text { "{seconds / 60}:{(seconds % 60).zero_pad(2)}" }
+
+// Breaks ASCII text into lines that fit an 80-column terminal, after an indent.
+pub fn paragraph(text: Str, indent: Str = "") -> Text {
+  wrapping
+    .at_spaces(text, F64(78 - indent.size), word => F64(word.size))
+    .map(line => "{indent}{line}")
+    .join("\n")
+}
 
 expect series([], "and") == ""
 expect series(["a"], "and") == "a"

@@ -1,0 +1,67 @@
+// The conversation with the player: a line comes in, and whole lines go out.
+import ./bench { Move }
+import ./command
+import ./factory { Difficulty }
+import ./job { Job, Step }
+import ./narration
+
+pub type Session {
+  number: Int,
+  difficulty: Difficulty,
+  job: Job,
+  pub readonly is_over: Bool = false,
+}
+
+pub fn Session.new(number: Int, difficulty: Difficulty) -> Session {
+  Session { number, difficulty, job: factory.new_job(number, difficulty) }
+}
+
+pub fn Session.opening(self) -> Text {
+  "{narration.premise()}\n\n{narration.help()}\n\n{@job_sheet()}"
+}
+
+fn Session.job_sheet(self) -> Text {
+  bench = @job.evidence.bench
+  "Job {@number} ({@difficulty.name}): a {bench.machine.name}\n\n{narration.overview(bench)}"
+}
+
+// Returns the reply to a line, which is empty if the line was blank.
+pub fn Session.respond(edit self, line: Str) -> Text {
+  typed = command.parse(@job.evidence.bench.machine, line) catch mistake { return mistake.message }
+  match typed {
+    :move(move) => @make_move(move)
+    :close => @close()
+    :look => @job_sheet()
+    :notes => narration.notes(@job.evidence, @job.steps)
+    :help => narration.help()
+    :nothing => ""
+    :quit => {
+      @is_over = true
+      "You hang up your apron."
+    }
+  }
+}
+
+fn Session.make_move(edit self, move: Move) -> Text {
+  before = @job.evidence.bench
+  outcome = @job.play(move) catch refusal { return narration.refusal_report(before, refusal) }
+  "{narration.step_report(before, Step { move, outcome }, @job.evidence.bench)}\n{@progress()}"
+}
+
+fn Session.close(edit self) -> Text {
+  // Closing up early would undo all of the player's work, and is more likely a slip than a plan.
+  if not @job.evidence.bench.is_screw_fitted {
+    return "The screw is still on the bench. To put back one part, type: on A"
+  }
+
+  @job.reassemble()
+  "You put the parts back, from the bottom up.\n{@progress()}"
+}
+
+// Returns the cost so far, and ends the session if the job is done.
+fn Session.progress(edit self) -> Text {
+  cost = narration.cost_summary(@job.cost())
+  if not @job.evidence.bench.is_finished() { return "[{cost}]" }
+  @is_over = true
+  "Nothing rattles, and the line starts up again.\n[{cost}]"
+}

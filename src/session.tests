@@ -1,0 +1,59 @@
+import ./samples { bell_shake, cam_tilt, doorbell }
+
+// Returns a session on the doorbell, after these lines.
+fn after(missing: Size, lines: [Str]) -> Session {
+  var session = Session { number: 1, difficulty: :easy, job: Job.new(doorbell(), missing) }
+  for line in lines { _ = session.respond(line) }
+  session
+}
+
+fn reply(missing: Size, earlier: [Str], line: Str) -> Text {
+  var session = after(missing, earlier)
+  session.respond(line)
+}
+
+test "a rattle gives the sound, and not the part" {
+  expect reply(cam_tilt, [], "tilt")
+    == "You tilt the doorbell. CLACK! Something plastic is loose.\n[0 parts taken off, 0:10]"
+}
+
+test "taking a part off says what that changed" {
+  expect reply(cam_tilt, [], "off a") == """
+    You take off A lid. Nothing is missing from it.
+    Now uncovered: C bell.
+    No longer pressed: C bell.
+    [1 part taken off, 0:30]
+    """
+  expect reply(bell_shake, ["off a"], "off c") == """
+    You take off C bell. Hole C2 is empty!
+    Put the part back on, and then fit the screw.
+    [2 parts taken off, 1:30]
+    """
+}
+
+test "a refusal says what's in the way" {
+  expect reply(cam_tilt, [], "off d") == "D cam is under A lid and B hood."
+  expect reply(cam_tilt, ["off a"], "off a") == "A lid is off the machine."
+  expect reply(cam_tilt, [], "on a") == "A lid is already in place."
+  expect reply(cam_tilt, ["off a", "off c"], "on a") == "C bell must go back before A lid."
+  expect reply(bell_shake, ["off a", "fit c2"], "fit c1").starts_with("The screw is already")
+  expect reply(cam_tilt, ["off a"], "close").starts_with("The screw is still on the bench.")
+}
+
+test "notes" {
+  expect reply(cam_tilt, ["rock", "tilt"], "notes") == """
+    rock    Silence.
+    tilt    CLACK! Something plastic is loose.
+
+    2 holes fit the evidence:
+    Part    Sound  Tilt  Rock  Shake  Pressed by
+    D cam   clack  D1    .     .
+    G gear  clack  G1    .     .
+    """
+}
+
+test "the job ends when the screw is in and the last part is back" {
+  expect reply(bell_shake, ["off a", "fit c2"], each("close", "on a")).contains("the line starts")
+  expect not reply(bell_shake, ["off a"], "on a").contains("the line starts")
+  expect not reply(bell_shake, ["off a", "off b", "fit c2"], "on a").contains("the line starts")
+}
