@@ -45,6 +45,17 @@ pub fn Bench.parts_over(self, part: PartId) -> List<PartId> {
   @machine.part_ids().filter(upper => not @is_off[upper] and @machine.covers(upper, part))
 }
 
+pub fn Bench.is_covered(self, part: PartId) -> Bool {
+  claim result
+    == any upper in 0..@is_off.size { not @is_off[upper] and @machine.covers(upper, part) }
+
+  for upper, is_off in @is_off {
+    if not is_off and @machine.covers(upper, part) { return true }
+  }
+
+  false
+}
+
 // Returns the parts that are off, and belong under this one.
 pub fn Bench.gaps_under(self, part: PartId) -> List<PartId> {
   @machine.part_ids().filter(lower => @is_off[lower] and @machine.covers(part, lower))
@@ -62,7 +73,7 @@ pub fn Bench.is_finished(self) -> Bool {
 
 fn Bench.refusal_to_reach(self, part: PartId) -> Refusal? {
   if @is_off[part] { return :is_off(part) }
-  if not @parts_over(part).is_empty() { return :is_covered(part) }
+  if @is_covered(part) { return :is_covered(part) }
   none
 }
 

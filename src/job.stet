@@ -15,6 +15,10 @@ pub fn Cost.plus(self, other: Cost) -> Cost {
   Cost { parts: @parts + other.parts, seconds: @seconds + other.seconds }
 }
 
+pub fn Cost.times(self, count: Int) -> Cost {
+  Cost { parts: @parts * count, seconds: @seconds * count }
+}
+
 pub fn cost_of(machine: Machine, move: Move) -> Cost {
   match move {
     :listen(_) => Cost { seconds: listening_seconds }

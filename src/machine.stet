@@ -51,6 +51,16 @@ pub fn Machine.covers(self, upper: PartId, lower: PartId) -> Bool {
   @parts[upper].place.covers(@parts[lower].place)
 }
 
+// Returns the parts that can't come off until this one has, whether it covers them itself or not.
+pub fn Machine.parts_held_down_by(self, top: PartId) -> List<PartId> {
+  var below = List<PartId>()
+  for part in top + 1..@parts.size {
+    if @covers(top, part) or below.any(between => @covers(between, part)) { below.push(part) }
+  }
+
+  below
+}
+
 pub fn Machine.part_ids(self) -> List<PartId> {
   claim result.size == @parts.size
   claim every at, part in result { part == at }

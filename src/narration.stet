@@ -85,8 +85,8 @@ pub fn step_report(before: Bench, step: Step, after: Bench) -> Text {
   }
 
   var lines: List<Text> = ["{action} {finding(machine, step.outcome)}"]
-  uncovered = machine.part_ids()
-    .filter(part => after.parts_over(part).is_empty() and not before.parts_over(part).is_empty())
+  uncovered =
+    machine.part_ids().filter(part => before.is_covered(part) and not after.is_covered(part))
   released =
     machine.part_ids().filter(part => before.is_pressed(part) and not after.is_pressed(part))
   if not uncovered.is_empty() {

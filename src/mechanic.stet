@@ -1,0 +1,124 @@
+// The careful mechanic, who chooses a move from the evidence alone. Every suspect is as likely as
+// the others, so the best move is the one with the least cost, added up over all of them.
+import ./bench { Move, Outcome }
+import ./evidence { Evidence }
+import ./job { Cost, cost_of }
+import ./machine { HoleId, Motion, PartId }
+
+// Returns the next move, or none if the job is done.
+pub fn suggest(evidence: Evidence) -> Move? {
+  claim if result is some(move) { evidence.bench.allows(move) }
+
+  var planner = Planner {}
+  sensible_moves(evidence).min_by(move => planner.cost_after(evidence, move))
+}
+
+// One thing that a move might reveal, and the suspects that would then be left.
+pub data Branch { outcome: Outcome, suspects: List<HoleId> }
+
+pub fn branches(evidence: Evidence, move: Move) -> List<Branch> {
+  var found = List<Branch>()
+  for hole in evidence.suspects {
+    outcome = evidence.bench.outcome(move, hole)
+    if found.find_where(branch => branch.outcome == outcome) is some(at) {
+      found[at].suspects.push(hole)
+    } else {
+      found.push(Branch { outcome, suspects: [hole] })
+    }
+  }
+
+  found
+}
+
+// Returns the moves that are worth weighing. Each gets closer to the end, so a search can't loop.
+fn sensible_moves(evidence: Evidence) -> List<Move> {
+  claim every move in result { evidence.bench.allows(move) }
+
+  moves = if needs_rebuilding(evidence) { rebuilding(evidence) } else { searching(evidence) }
+  moves.filter(move => evidence.bench.refusal(move) is none)
+}
+
+// Parts go back once the screw is in, or if the player took off the part that it belongs to.
+fn needs_rebuilding(evidence: Evidence) -> Bool {
+  bench = evidence.bench
+  bench.is_screw_fitted
+    or evidence.suspects.any(hole => bench.is_off[bench.machine.holes[hole].part])
+}
+
+// Returns the move that puts back the lowest part that has to go on now, if there is one.
+fn rebuilding(evidence: Evidence) -> List<Move> {
+  bench = evidence.bench
+  lowest = bench.machine.part_ids().last_where(part => {
+    bench.is_off[part]
+      and (bench.is_screw_fitted or evidence.suspects.any(hole => {
+        loose = bench.machine.holes[hole].part
+        part == loose or bench.machine.parts_held_down_by(loose).has(part)
+      }))
+  })
+
+  if lowest is some(part) { [:put_on(part)] } else { [] }
+}
+
+fn searching(evidence: Evidence) -> List<Move> {
+  bench = evidence.bench
+  var moves = List<Move>()
+  for motion in Motion.all {
+    if branches(evidence, :listen(motion)).size > 1 { moves.push(:listen(motion)) }
+  }
+
+  // Trying the holes in other orders could save a few seconds but never a part, and would
+  // multiply the search by the number of their subsets.
+  if evidence.suspects.first_where(hole => bench.refusal(:fit(hole)) is none) is some(hole) {
+    moves.push(:fit(hole))
+  }
+
+  for part in bench.machine.part_ids() {
+    if bench.refusal(:take_off(part)) is not none { continue }
+
+    // A part's own holes can be tried without taking it off.
+    if evidence.suspects.any(hole => bench.machine.holes[hole].part == part) { continue }
+    if not suspects_under(evidence, part).is_empty() { moves.push(:take_off(part)) }
+  }
+
+  moves
+}
+
+// Returns the suspects that can't be reached until this part is off.
+pub fn suspects_under(evidence: Evidence, part: PartId) -> List<HoleId> {
+  machine = evidence.bench.machine
+  below = machine.parts_held_down_by(part)
+  evidence.suspects.filter(hole => below.has(machine.holes[hole].part))
+}
+
+// Remembers the cost to finish from each position, by which parts are off and who the suspects are.
+type Planner { known: Map<(List<Bool>, List<HoleId>), Cost> = Map() }
+
+// Returns the cost of this move and the best ones after it, added up over the suspects.
+fn Planner.cost_after(edit self, evidence: Evidence, move: Move) -> Cost {
+  proved require evidence.bench.allows(move)
+
+  var each_suspect = cost_of(evidence.bench.machine, move)
+  if move is :take_off(part) {
+    each_suspect = each_suspect.plus(cost_of(evidence.bench.machine, :put_on(part)))
+  }
+
+  var total = each_suspect.times(evidence.suspects.size)
+  for branch in branches(evidence, move) {
+    var next = evidence
+    next.record(move, branch.outcome)
+    total = total.plus(@cost_to_fit(next))
+  }
+
+  total
+}
+
+fn Planner.cost_to_fit(edit self, evidence: Evidence) -> Cost {
+  if evidence.bench.is_screw_fitted { return Cost {} }
+  position = (evidence.bench.is_off, evidence.suspects)
+  if @known.get(position) is some(cost) { return cost }
+
+  cost = sensible_moves(evidence).map(move => @cost_after(evidence, move)).min()
+    else panic("there's always a way to get closer to a suspect")
+  @known[position] = cost
+  cost
+}

@@ -1,0 +1,128 @@
+import ./factory { Difficulty }
+import ./job { Job }
+import ./machine { Machine }
+import ./samples { bell, bell_shake, belt_rock, cam, cam_tilt, doorbell, hood, lid, spring }
+
+fn evidence_after(missing: HoleId, moves: [Move]) -> Evidence {
+  var job = Job.new(doorbell(), missing)
+  for move in moves { _ = job.play(move) }
+  job.evidence
+}
+
+// Follows the suggestions until there are none, which has to finish the job.
+fn follow(edit job: Job) {
+  for _ in 0..100 {
+    move = suggest(job.evidence) else break
+    _ = job.play(move)
+  }
+
+  expect job.evidence.bench.is_finished()
+}
+
+test "of two lids, it lifts the one that has more suspects under it" {
+  silent = evidence_after(belt_rock, [:listen(:tilt)])
+  expect suggest(silent) == :take_off(lid)
+}
+
+test "if the loose part is off, it goes back after what's under it, and the covers stay off" {
+  var moves: List<Move> = [lid, hood, bell, cam, spring].map(part => Move.take_off(part))
+  expect suggest(evidence_after(bell_shake, moves)) == :put_on(spring)
+  moves.push(:put_on(spring))
+  expect suggest(evidence_after(bell_shake, moves)) == :put_on(bell)
+  moves.push(:put_on(bell))
+  expect suggest(evidence_after(bell_shake, moves)) == :fit(bell_shake)
+}
+
+test "there's nothing to suggest once the job is done" {
+  moves: List<Move> = [:take_off(lid), :take_off(hood), :fit(cam_tilt), :put_on(hood), :put_on(lid)]
+  expect suggest(evidence_after(cam_tilt, moves)) is none
+}
+
+fn every_move(machine: Machine) -> List<Move> {
+  Motion.all.map(motion => Move.listen(motion))
+    + machine.part_ids().flat_map(part => [Move.take_off(part), Move.put_on(part)])
+    + machine.hole_ids().map(hole => Move.fit(hole))
+}
+
+test "the suggestions finish the job from any mess" (number: Int, level: Difficulty, picks: [u8]) {
+  set_time_limit(120s)
+  var job = factory.new_job(number, level)
+  moves = every_move(job.evidence.bench.machine)
+  for pick in picks {
+    allowed = moves.filter(move => job.evidence.bench.refusal(move) is none)
+    _ = job.play(allowed[Int(pick) % allowed.size])
+  }
+
+  follow(edit job)
+}
+
+// A slow model that shares nothing with the planner or the rules. It returns the fewest removals,
+// added up over the suspects, that any way of playing can manage. Listening and trying holes take
+// no parts off, so it does all that it can of both, and then tries every removal.
+fn fewest_removals(
+  machine: Machine,
+  is_off: [Bool],
+  suspects: [HoleId],
+  edit known: Map<Text, Int>,
+) -> Int {
+  position = "{is_off} {suspects}"
+  if known.get(position) is some(total) { return total }
+
+  var groups = Map<Text, List<HoleId>>()
+  for id in suspects {
+    hole = machine.holes[id]
+    part = machine.parts[hole.part]
+    if is_bare(machine, is_off, hole.part) { continue }
+    is_free = part.pressed_by.all(presser => is_off[presser])
+    groups.get_or_insert(if is_free { "{hole.motion} {part.material}" } else { "" }, []).push(id)
+  }
+
+  fewest = groups.values().sum(group => {
+    totals = machine.part_ids()
+      .filter(part => not is_off[part] and is_bare(machine, is_off, part))
+      .map(part => {
+        var next = copy is_off
+        next[part] = true
+        group.size + fewest_removals(machine, next, group, edit known)
+      })
+
+    totals.min() else panic("a covered suspect has something on top")
+  })
+
+  known[position] = fewest
+  fewest
+}
+
+fn is_bare(machine: Machine, is_off: [Bool], part: PartId) -> Bool {
+  place = machine.parts[part].place
+  machine.part_ids().all(id => {
+    other = machine.parts[id].place
+    is_off[id] or other.row >= place.row or other.right <= place.left or other.left >= place.right
+  })
+}
+
+// Follows the suggestions in jobs that have gone the same way so far, and adds up the removals.
+fn mechanic_removals(take jobs: List<Job>) -> Int {
+  expect jobs.all(job => job.evidence == jobs[0].evidence)
+  move = suggest(jobs[0].evidence) else return jobs.sum(job => job.cost().parts)
+  var by_outcome = Map<Outcome, List<Job>>()
+  for edit job in jobs {
+    outcome = job.play(move)
+    by_outcome.get_or_insert(outcome, []).push(job)
+  }
+
+  var total = 0
+  for _, group in by_outcome { total += mechanic_removals(copy group) }
+  total
+}
+
+test "no way of playing takes off fewer parts on average" {
+  set_time_limit(120s)
+  difficulty = each(Difficulty.all)
+  number = each(1..=if difficulty is :hard { 2 } else { 20 })
+  bench = factory.new_job(number, difficulty).evidence.bench
+  holes = bench.machine.hole_ids()
+  jobs = holes.map(hole => Job.new(bench.machine, hole))
+  var known = Map<Text, Int>()
+  expect mechanic_removals(jobs) == fewest_removals(bench.machine, bench.is_off, holes, edit known)
+}
