@@ -3,7 +3,7 @@ import ./bench { Move }
 import ./machine { HoleId, Machine, Motion, PartId }
 import ./words
 
-pub type Command = move(Move) | close | look | notes | help | quit | nothing
+pub type Command = move(Move) | close | look | notes | hint | help | quit | nothing
 
 pub table Mistake | message: Str {
   unknown_command | "That isn't a command. Type help for the list."
@@ -30,6 +30,7 @@ fn parse_single_word(word: Str) -> Command? {
     "close" | "reassemble" => :close
     "look" => :look
     "notes" => :notes
+    "hint" => :hint
     "help" | "?" => :help
     "quit" | "exit" => :quit
     else => none

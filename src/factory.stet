@@ -14,9 +14,9 @@ const min_part_columns = 3
 // How many parts each row has, from the top down.
 fn row_sizes(difficulty: Difficulty) -> List<Int> {
   match difficulty {
-    :easy => [2, 3, 3]
-    :medium => [3, 4, 4]
-    :hard => [4, 4, 4, 4]
+    :easy => [3, 4]
+    :medium => [4, 3, 4]
+    :hard => [4, 4, 3, 4]
   }
 }
 
@@ -36,8 +36,8 @@ fn design(edit rng: Rng, difficulty: Difficulty) -> Machine {
   rng.shuffle(edit inner_parts)
 
   var parts = List<Part>(), holes = List<Hole>()
-  for row, count in row_sizes(difficulty) {
-    for place in divide_row(edit rng, row, count) {
+  for row, places in lay_out(edit rng, difficulty) {
+    for place in places {
       // The outer covers clip on and have no screws, so every job needs at least one part off.
       if row == 0 {
         name = covers.pop() else panic("a product has enough covers")
@@ -53,6 +53,25 @@ fn design(edit rng: Rng, difficulty: Difficulty) -> Machine {
   }
 
   Machine { name: product.name, parts, holes }
+}
+
+// Each row bridges a seam of the one above it, since separate stacks make a dull search.
+fn lay_out(edit rng: Rng, difficulty: Difficulty) -> List<List<Place>> {
+  var rows = List<List<Place>>()
+  for row, count in row_sizes(difficulty) {
+    var places = divide_row(edit rng, row, count)
+    while rows.last() is some(above) and not bridges_a_seam(places, above) {
+      places = divide_row(edit rng, row, count)
+    }
+
+    rows.push(places)
+  }
+
+  rows
+}
+
+fn bridges_a_seam(row: [Place], above: [Place]) -> Bool {
+  row.any(place => above.any(upper => place.left < upper.right < place.right))
 }
 
 // Fills a row with `count` parts of random widths.
@@ -84,5 +103,5 @@ fn choose_pressers(edit rng: Rng, parts: [Part], place: Place) -> List<PartId> {
     if part.place.row + 1 == place.row and part.place.covers(place) { above.push(id) }
   }
 
-  if rng.chance(0.6) { rng.sample(above, 1) } else { [] }
+  if rng.chance(0.7) { rng.sample(above, 1) } else { [] }
 }

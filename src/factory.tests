@@ -21,6 +21,16 @@ test "parts are listed in reading order, and fill each row" (number: Int, diffic
   expect left == 0 and row == row_sizes(difficulty).size
 }
 
+test "each row has a part that lies under two" (number: Int, difficulty: Difficulty) {
+  parts = machine_for(number, difficulty).parts
+  for row in 1..row_sizes(difficulty).size {
+    above = parts.filter(part => part.place.row == row - 1)
+    expect parts.any(part => {
+      part.place.row == row and above.count(upper => upper.place.covers(part.place)) >= 2
+    })
+  }
+}
+
 test "only a part that lies directly on another presses on it" (number: Int, level: Difficulty) {
   machine = machine_for(number, level)
   for id, part in machine.parts {

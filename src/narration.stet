@@ -27,6 +27,7 @@ pub fn help() -> Text {
     close              put every part back
     look               show the diagram and the chart of screws
     notes              show what you've found, and the holes that are still possible
+    hint               ask the mechanic, who knows only what you know
     help, quit
     """
 }

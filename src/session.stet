@@ -1,4 +1,5 @@
 // The conversation with the player: a line comes in, and whole lines go out.
+import ./advice
 import ./bench { Move }
 import ./command
 import ./factory { Difficulty }
@@ -33,6 +34,7 @@ pub fn Session.respond(edit self, line: Str) -> Text {
     :close => @close()
     :look => @job_sheet()
     :notes => narration.notes(@job.evidence, @job.steps)
+    :hint => advice.hint(@job.evidence)
     :help => narration.help()
     :nothing => ""
     :quit => {

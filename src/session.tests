@@ -57,3 +57,17 @@ test "the job ends when the screw is in and the last part is back" {
   expect not reply(bell_shake, ["off a"], "on a").contains("the line starts")
   expect not reply(bell_shake, ["off a", "off b", "fit c2"], "on a").contains("the line starts")
 }
+
+// A player who types every hint, with each hole in turn as the answer.
+test "two jobs say the same until the machine itself tells them apart" {
+  var first = after(each(0..6), []), second = after(each(0..6), [])
+  for _ in 0..20 {
+    for line in ["look", "notes", "hint"] { expect first.respond(line) == second.respond(line) }
+    (_, some(suggested)) = first.respond("hint").lines()[0].cut(':') else return
+    _ = first.respond(suggested)
+    _ = second.respond(suggested)
+    if first.job.steps != second.job.steps { return }
+  }
+
+  panic("the hints should have finished the job")
+}
