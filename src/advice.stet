@@ -4,7 +4,7 @@ import ./evidence { Evidence }
 import ./machine { Motion, PartId }
 import ./mechanic
 import ./narration
-import ./words { hole_names, paragraph, part_name, part_names, series }
+import ./words { hole_names, paragraph, part_name, part_names }
 
 pub fn hint(evidence: Evidence) -> Text {
   move = mechanic.suggest(evidence) else return "This job is done."
@@ -29,13 +29,15 @@ pub fn reason(evidence: Evidence, move: Move) -> Text {
 fn reason_to_listen(evidence: Evidence, motion: Motion) -> Text {
   var meanings = List<Text>()
   for branch in mechanic.branches(evidence, :listen(motion)) {
+    holes = hole_names(evidence.bench.machine, branch.suspects)
     if branch.outcome is :rattle(material) {
-      holes = hole_names(evidence.bench.machine, branch.suspects)
-      meanings.push("a {material.sound} means {holes}")
+      meanings.push("A {material.sound} would mean {holes}.")
+    } else {
+      meanings.push("Silence would leave {branch.suspects.size.with_noun("hole", "holes")}.")
     }
   }
 
-  "Of the {evidence.suspects.size} possible holes, {series(meanings, "and")}."
+  meanings.sorted().join(" ")
 }
 
 fn reason_to_take_off(evidence: Evidence, part: PartId) -> Text {

@@ -16,7 +16,7 @@ test "a hint gives the command and the reason" {
 
 test "the reason to listen is what each sound would mean" {
   expect reason(evidence_after(cam_tilt, [:take_off(lid)]), :listen(:tilt))
-    == "Of the 6 possible holes, a ping means C1 and a clack means D1 or G1."
+    == "A clack would mean D1 or G1. A ping would mean C1. Silence would leave 3 holes."
 }
 
 test "the other reasons" {

@@ -44,6 +44,13 @@ pub fn Job.new(take machine: Machine, missing: HoleId) -> Job {
   Job { missing, evidence: Evidence.new(machine) }
 }
 
+// Returns the same job as it was at the start, with nothing yet found out.
+pub fn Job.restarted(self) -> Job {
+  claim result.missing == @missing
+
+  Job.new(@evidence.bench.machine, @missing)
+}
+
 // Makes a move, or fails with the Refusal that says why it can't be made.
 pub fn Job.play(edit self, move: Move) -> Outcome {
   claim succeeds == (old @evidence.bench).allows(move)

@@ -2,6 +2,7 @@
 import ./advice
 import ./bench { Move }
 import ./command
+import ./debrief
 import ./factory { Difficulty }
 import ./job { Job, Step }
 import ./narration
@@ -62,8 +63,7 @@ fn Session.close(edit self) -> Text {
 
 // Returns the cost so far, and ends the session if the job is done.
 fn Session.progress(edit self) -> Text {
-  cost = narration.cost_summary(@job.cost())
-  if not @job.evidence.bench.is_finished() { return "[{cost}]" }
+  if not @job.evidence.bench.is_finished() { return "[{narration.cost_summary(@job.cost())}]" }
   @is_over = true
-  "Nothing rattles, and the line starts up again.\n[{cost}]"
+  "Nothing rattles, and the line starts up again.\n\n{debrief.report(@job)}"
 }

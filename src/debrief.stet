@@ -1,0 +1,88 @@
+// After a job, the mechanic does it again from the start, and the two attempts are compared.
+import unicode
+import ./advice
+import ./job { Cost, Job, cost_of }
+import ./machine { HoleId, Machine }
+import ./mechanic
+import ./narration
+import ./words { clock, hole_name, paragraph, part_name }
+
+pub fn report(played: Job) -> Text {
+  var replay = played.restarted()
+  story = solve(edit replay)
+
+  machine = replay.evidence.bench.machine
+  [hole] = replay.evidence.suspects else panic("fitting the screw leaves one suspect")
+  loose = part_name(machine, machine.holes[hole].part)
+  """
+    The screw came from hole {hole_name(machine, hole)}, in {loose}.
+    Here's how a careful mechanic would have found it, without being told:
+
+    {story}
+
+    {comparison(played, replay.cost(), direct_cost(machine, hole))}
+    """
+}
+
+// Has the mechanic do the job, and returns each move with its reason and what came of it.
+fn solve(edit job: Job) -> Text {
+  var lines = List<Text>()
+  indent = " ".repeat(10)
+  machine = job.evidence.bench.machine
+  while not job.evidence.bench.is_screw_fitted {
+    move = mechanic.suggest(job.evidence) else panic("there's a suggestion until the job is done")
+    reason = paragraph(advice.reason(job.evidence, move), indent)
+    lines.push("  {narration.command_for(machine, move).pad_end(8)}{reason.trim_start()}")
+
+    outcome = job.play(move) catch _ { panic("a suggestion is always allowed") }
+    if outcome is not :no_screw_missing {
+      lines.push("{indent}-> {narration.finding(machine, outcome)}")
+    }
+  }
+
+  job.reassemble()
+  lines.push("  close")
+  lines.join("\n")
+}
+
+// Returns what the job costs someone who goes straight to the hole.
+fn direct_cost(machine: Machine, hole: HoleId) -> Cost {
+  var total = cost_of(machine, :fit(hole))
+  for part in machine.part_ids() {
+    if machine.parts_held_down_by(part).has(machine.holes[hole].part) {
+      total = total.plus(cost_of(machine, :take_off(part))).plus(cost_of(machine, :put_on(part)))
+    }
+  }
+
+  total
+}
+
+fn comparison(played: Job, careful: Cost, direct: Cost) -> Text {
+  is_finished = played.evidence.bench.is_finished()
+  rows: List<List<Text>> = [
+    ["", "Parts off", "Time"],
+    row(if is_finished { "You" } else { "You (unfinished)" }, played.cost()),
+    row("The mechanic", careful),
+    row("Knowing the answer", direct),
+  ]
+  scores = unicode.format_table(rows, [:left, :right, :right])
+  if is_finished { "{scores}\n{verdict(played.cost(), careful)}" } else { scores.trim_end() }
+}
+
+fn row(who: Str, cost: Cost) -> List<Text> { [who, "{cost.parts}", clock(cost.seconds)] }
+
+fn verdict(yours: Cost, careful: Cost) -> Text {
+  parts = (yours.parts - careful.parts).abs()
+  time = clock((yours.seconds - careful.seconds).abs())
+  if yours.parts < careful.parts {
+    "You beat the mechanic by {parts.with_noun("part", "parts")}. Your hunch paid off!"
+  } else if yours.parts > careful.parts {
+    "The mechanic took off {parts.with_noun("part", "parts")} fewer than you."
+  } else if yours.seconds < careful.seconds {
+    "You matched the mechanic on parts, and were {time} quicker!"
+  } else if yours.seconds > careful.seconds {
+    "You matched the mechanic on parts, but took {time} longer."
+  } else {
+    "You matched the mechanic to the second."
+  }
+}
