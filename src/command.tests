@@ -9,6 +9,13 @@ test "moves" {
   expect parse(doorbell(), "fit c2") == :move(:fit(bell_shake))
 }
 
+test "leaving a job" {
+  expect parse(doorbell(), "Give  up") == :give_up
+  expect parse(doorbell(), "next") == :next(none)
+  expect parse(doorbell(), "next HARD") == :next(Difficulty.hard)
+  expect parse(doorbell(), "next week") fails Mistake.unknown_difficulty
+}
+
 test "a blank line is no command" { expect parse(doorbell(), each("", " \t")) == :nothing }
 
 test "mistakes" {

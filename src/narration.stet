@@ -26,8 +26,10 @@ pub fn help() -> Text {
     fit E1             try the screw in a hole of an uncovered part ({clock(fitting_seconds)})
     close              put every part back
     look               show the diagram and the chart of screws
-    notes              show what you've found, and the holes that are still possible
+    notes              show what you've found, and which holes are still possible
     hint               ask the mechanic, who knows only what you know
+    give up            see the answer, and how the mechanic would have found it
+    next               start another job (or: next easy, next medium, next hard)
     help, quit
     """
 }

@@ -7,16 +7,17 @@ import ./factory { Difficulty }
 import ./job { Job, Step }
 import ./narration
 
-pub type Session {
-  number: Int,
-  difficulty: Difficulty,
-  job: Job,
-  pub readonly is_over: Bool = false,
-}
+type Stage = working | job_ended | quit
+
+const what_next = "Type next for another job, or quit."
+
+pub type Session { number: Int, difficulty: Difficulty, job: Job, stage: Stage = :working }
 
 pub fn Session.new(number: Int, difficulty: Difficulty) -> Session {
   Session { number, difficulty, job: factory.new_job(number, difficulty) }
 }
+
+pub fn Session.is_over(self) -> Bool { @stage is :quit }
 
 pub fn Session.opening(self) -> Text {
   "{narration.premise()}\n\n{narration.help()}\n\n{@job_sheet()}"
@@ -31,15 +32,23 @@ fn Session.job_sheet(self) -> Text {
 pub fn Session.respond(edit self, line: Str) -> Text {
   typed = command.parse(@job.evidence.bench.machine, line) catch mistake { return mistake.message }
   match typed {
+    :move(_) | :close | :hint | :give_up if @stage is not :working =>
+      "This job is over. {what_next}"
     :move(move) => @make_move(move)
     :close => @close()
     :look => @job_sheet()
     :notes => narration.notes(@job.evidence, @job.steps)
     :hint => advice.hint(@job.evidence)
+    :give_up => @end_job()
+    :next(difficulty) => {
+      // The job after the last number is the first.
+      self = Session.new(@number +% 1, difficulty else @difficulty)
+      @job_sheet()
+    }
     :help => narration.help()
     :nothing => ""
     :quit => {
-      @is_over = true
+      @stage = :quit
       "You hang up your apron."
     }
   }
@@ -61,9 +70,13 @@ fn Session.close(edit self) -> Text {
   "You put the parts back, from the bottom up.\n{@progress()}"
 }
 
-// Returns the cost so far, and ends the session if the job is done.
+// Returns the cost so far, and ends the job if it's done.
 fn Session.progress(edit self) -> Text {
   if not @job.evidence.bench.is_finished() { return "[{narration.cost_summary(@job.cost())}]" }
-  @is_over = true
-  "Nothing rattles, and the line starts up again.\n\n{debrief.report(@job)}"
+  "Nothing rattles, and the line starts up again.\n\n{@end_job()}"
+}
+
+fn Session.end_job(edit self) -> Text {
+  @stage = :job_ended
+  "{debrief.report(@job)}\n\n{what_next}"
 }

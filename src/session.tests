@@ -71,3 +71,34 @@ test "two jobs say the same until the machine itself tells them apart" {
 
   panic("the hints should have finished the job")
 }
+
+test "giving up shows the answer, and the job can't be played after that" {
+  report = reply(cam_tilt, ["tilt"], "give up")
+  expect report.starts_with("The screw came from hole D1, in D cam.")
+  expect report.contains("You (unfinished)") and not report.contains("You beat")
+  expect reply(cam_tilt, ["give up"], each("tilt", "off a", "close", "hint", "give up"))
+    == "This job is over. Type next for another job, or quit."
+}
+
+test "next starts the following job afresh, and keeps the difficulty unless it names one" {
+  expect after(cam_tilt, ["off a", "give up", "next"]) == Session.new(2, :easy)
+  expect after(cam_tilt, ["next hard", "next"]) == Session.new(3, :hard)
+  var last = Session.new(Int.max_value(), :easy)
+  expect last.respond("next").starts_with("Job {Int.min_value()} (easy)")
+}
+
+const vocabulary: List<Text> = [
+  "tilt", "rock", "shake", "off a", "off b", "off c", "off d", "off e", "off f", "on a", "on b",
+  "on d", "on e", "fit d1", "fit e1", "fit f1", "fit g1", "close", "look", "notes", "hint",
+  "give up", "next", "help",
+]
+
+test "every reply fits an 80-column terminal" (number: Int, is_easy: Bool, picks: [u8]) {
+  set_time_limit(120s)
+  var session = Session.new(number, if is_easy { :easy } else { :medium })
+  expect session.opening().lines().all(line => line.size < 80)
+  for pick in picks {
+    text = session.respond(vocabulary[Int(pick) % vocabulary.size])
+    expect not text.is_empty() and text.lines().all(line => line.size < 80)
+  }
+}
