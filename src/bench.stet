@@ -123,6 +123,11 @@ pub fn Bench.outcome(self, move: Move, missing: HoleId) -> Outcome {
       and every presser in @machine.parts[loose].pressed_by { @is_off[presser] })
   claim if result is :rattle(material) { material == @machine.parts[loose].material }
 
+  // An empty hole is seen just when its part comes off, and it's the real one.
+  claim (result is :empty_hole(_))
+    == (move == :take_off(loose) and not @is_screw_fitted and not @is_off[loose])
+  claim if result is :empty_hole(seen) { seen == missing }
+
   // The screw goes into its own hole and no other.
   claim (result is :screw_fitted) == (move == :fit(missing))
 

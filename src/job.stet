@@ -40,6 +40,8 @@ pub type Job {
 
 pub fn Job.new(take machine: Machine, missing: HoleId) -> Job {
   require missing < machine.holes.size
+  claim result.missing == missing and result.evidence.suspects == (old machine).hole_ids()
+  claim not result.evidence.bench.is_screw_fitted
 
   Job { missing, evidence: Evidence.new(machine) }
 }
@@ -60,6 +62,13 @@ pub fn Job.play(edit self, move: Move) -> Outcome {
   claim @missing == old @missing and @evidence.bench.machine == old @evidence.bench.machine
   claim if succeeds { result == (old @evidence.bench).outcome(move, @missing) }
 
+  // A suspect is dropped just when it would have had a different outcome.
+  claim if succeeds {
+    @evidence.suspects == (old @evidence.suspects).filter(
+      hole => (old @evidence.bench).outcome(move, hole) == result
+    )
+  }
+
   // The screw gets fitted only by trying its own hole.
   claim if @evidence.bench.is_screw_fitted {
     old @evidence.bench.is_screw_fitted or move == :fit(@missing)
@@ -74,6 +83,8 @@ pub fn Job.play(edit self, move: Move) -> Outcome {
 
 // Puts back every part that's off, from the bottom up.
 pub fn Job.reassemble(edit self) {
+  claim @missing == old @missing
+
   for part in reverse 0..@evidence.bench.is_off.size {
     if not @evidence.bench.is_off[part] { continue }
     _ = @play(:put_on(part)) catch _ { panic("the parts are listed from the top row down") }
