@@ -17,3 +17,15 @@
 5. A hint is always a move that I can make, and following the hints always finishes the job.
 6. A move that's refused costs me nothing and changes nothing.
 7. A job is done only when the screw is in its own hole and every part is back on.
+
+## Other rules
+- The outer covers clip on and have no screws, so every job needs at least one part off.
+- Every hole is as likely to be the empty one, whatever the machine looks like.
+- Only a part that lies directly on another can press on it, and that silences it for every motion.
+- Uncovering a part doesn't show its holes. You have to try one, or take the part off.
+- A part that comes off twice counts twice. Hints, notes and looking are free.
+- A part can be named by its letter or its name, and case doesn't matter. `remove`, `replace`, `try`,
+  `reassemble`, `?` and `exit` work in place of `off`, `on`, `fit`, `close`, `help` and `quit`.
+- `next` starts the job with the following number, even in the middle of one. Nothing is saved.
+- The end of the input ends the game with exit code 0. A wrong option exits with 2, and input or
+  output that fails with 1.

@@ -28,3 +28,12 @@ test "a wrong option is refused" with scenarios {
     }
   })
 }
+
+test "the job in README.md" with scenarios {
+  with_game(() => {
+    played = run_command("--job 5 --difficulty easy", input: "off B\nrock\nfit E1\nclose\n")
+    expect played.stdout.contains("E gasket      thud   .     E1    E2     B cup shelf\n")
+    expect played.stdout.contains("You rock the coffee machine. THUD! Something rubber is loose.\n")
+    expect played.stdout.contains("You beat the mechanic by 1 part.")
+  })
+}
