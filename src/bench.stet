@@ -131,6 +131,14 @@ pub fn Bench.outcome(self, move: Move, missing: HoleId) -> Outcome {
   // The screw goes into its own hole and no other.
   claim (result is :screw_fitted) == (move == :fit(missing))
 
+  // Otherwise a move has just one thing to say, which is the same wherever the empty hole is.
+  claim match move {
+    :listen(_) => result is :rattle(_) | :silence
+    :take_off(_) => result is :empty_hole(_) | :no_screw_missing
+    :put_on(_) => result is :back_on
+    :fit(_) => result is :screw_fitted | :hole_taken
+  }
+
   hole = @machine.holes[missing]
   is_loose = not @is_screw_fitted and not @is_off[hole.part]
   match move {
@@ -146,15 +154,19 @@ pub fn Bench.outcome(self, move: Move, missing: HoleId) -> Outcome {
 
 pub fn Bench.apply(edit self, move: Move, outcome: Outcome) {
   proved require @allows(move)
-  claim @machine == old @machine
-  claim @is_screw_fitted == (old @is_screw_fitted or outcome is :screw_fitted)
-
-  // Only the part that the move names comes off or goes on.
-  claim every part, is_off in @is_off {
-    is_off == (move == :take_off(part) or ((old @is_off)[part] and move != :put_on(part)))
-  }
+  claim @is_after(old self, move, outcome)
 
   if move is :take_off(part) { @is_off[part] = true }
   if move is :put_on(part) { @is_off[part] = false }
   if outcome is :screw_fitted { @is_screw_fitted = true }
+}
+
+// Says that this is how a move leaves the bench. The part that it names comes off or goes on, a
+// screw that goes in is fitted, and nothing else changes.
+pub spec fn Bench.is_after(self, before: Bench, move: Move, outcome: Outcome) -> Bool {
+  @machine == before.machine
+    and @is_screw_fitted == (before.is_screw_fitted or outcome is :screw_fitted)
+    and every part, is_off in @is_off {
+      is_off == (move == :take_off(part) or (before.is_off[part] and move != :put_on(part)))
+    }
 }

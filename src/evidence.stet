@@ -20,7 +20,7 @@ pub fn Evidence.record(edit self, move: Move, outcome: Outcome) {
 
   // The suspects that remain are just those that would have had this outcome.
   claim @suspects == (old @suspects).filter(hole => (old @bench).outcome(move, hole) == outcome)
-  claim @bench.machine == old @bench.machine
+  claim @bench.is_after(old @bench, move, outcome)
 
   @suspects = @suspects.filter(hole => @bench.outcome(move, hole) == outcome)
   @bench.apply(move, outcome)

@@ -69,10 +69,13 @@ pub fn Job.play(edit self, move: Move) -> Outcome {
     )
   }
 
-  // The screw gets fitted only by trying its own hole.
-  claim if @evidence.bench.is_screw_fitted {
-    old @evidence.bench.is_screw_fitted or move == :fit(@missing)
-  }
+  // The move is carried out and written down.
+  claim if succeeds { @evidence.bench.is_after(old @evidence.bench, move, result) }
+  claim if succeeds { @steps == old @steps + [Step { move, outcome: result }] }
+
+  // The screw gets fitted by trying its own hole and in no other way, and it stays in.
+  claim @evidence.bench.is_screw_fitted
+    == (old @evidence.bench.is_screw_fitted or (succeeds and move == :fit(@missing)))
 
   if @evidence.bench.refusal(move) is some(refusal) { fail refusal }
   outcome = @evidence.bench.outcome(move, @missing)
