@@ -34,6 +34,7 @@ pub type Bench {
   }
 
 pub fn Bench.new(take machine: Machine) -> Bench {
+  claim result.machine == old machine
   claim not result.is_screw_fitted and not result.is_off.has(true)
 
   is_off = List.filled(machine.parts.size, false)

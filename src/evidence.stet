@@ -7,12 +7,18 @@ pub type Evidence { pub readonly bench: Bench, pub readonly suspects: List<HoleI
   claim every hole in @suspects { hole < @bench.machine.holes.size }
 
 pub fn Evidence.new(take machine: Machine) -> Evidence {
-  // Every hole starts as a suspect.
-  claim result.suspects == (old machine).hole_ids()
-  claim result.bench.machine.holes == old machine.holes
+  claim result.is_start_of(old machine)
 
   suspects = machine.hole_ids()
   Evidence { bench: Bench.new(machine), suspects }
+}
+
+// Says that the machine is closed, the screw is on the bench, and every hole is a suspect.
+pub spec fn Evidence.is_start_of(self, machine: Machine) -> Bool {
+  @bench.machine == machine
+    and not @bench.is_off.has(true)
+    and not @bench.is_screw_fitted
+    and @suspects == range_list(0, machine.holes.size)
 }
 
 pub fn Evidence.record(edit self, move: Move, outcome: Outcome) {

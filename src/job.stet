@@ -37,11 +37,16 @@ pub type Job {
 }
   // The real hole is never ruled out.
   claim @evidence.suspects.has(@missing)
+  // Once the screw is in, it's in its own hole, and no other is still a suspect.
+  claim @evidence.bench.is_screw_fitted == @steps.any(step => step.move == :fit(@missing))
+  claim if @evidence.bench.is_screw_fitted {
+    every hole in @evidence.suspects { hole == @missing }
+  }
 
 pub fn Job.new(take machine: Machine, missing: HoleId) -> Job {
   require missing < machine.holes.size
-  claim result.missing == missing and result.evidence.suspects == (old machine).hole_ids()
-  claim not result.evidence.bench.is_screw_fitted
+  claim result.missing == missing
+  claim result.evidence.is_start_of(old machine) and result.steps.is_empty()
 
   Job { missing, evidence: Evidence.new(machine) }
 }
@@ -49,6 +54,7 @@ pub fn Job.new(take machine: Machine, missing: HoleId) -> Job {
 // Returns the same job as it was at the start, with nothing yet found out.
 pub fn Job.restarted(self) -> Job {
   claim result.missing == @missing
+  claim result.evidence.is_start_of(@evidence.bench.machine) and result.steps.is_empty()
 
   Job.new(@evidence.bench.machine, @missing)
 }
