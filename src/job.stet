@@ -1,7 +1,7 @@
 // One repair, from the leftover screw to the closed machine. Only this module holds the answer.
-import ./bench { Move, Outcome }
+import ./bench { Bench, Move, Outcome }
 import ./evidence { Evidence }
-import ./machine { HoleId, Machine }
+import ./machine { HoleId, Machine, PartId }
 
 pub const listening_seconds = 10
 pub const fitting_seconds = 20
@@ -92,12 +92,37 @@ pub fn Job.play(edit self, move: Move) -> Outcome {
 
 // Puts back every part that's off, from the bottom up.
 pub fn Job.reassemble(edit self) {
-  claim @missing == old @missing
+  spec before = old @evidence.bench
+
+  claim never panics
+  claim not @evidence.bench.is_off.has(true)
+  claim @missing == old @missing and @evidence.suspects == old @evidence.suspects
+  claim @evidence.bench.machine == before.machine
+  claim @evidence.bench.is_screw_fitted == before.is_screw_fitted
+
+  // Each part that goes back is written down once, so it's paid for.
+  claim @steps == old @steps + steps_to_close(before, 0)
 
   for part in reverse 0..@evidence.bench.is_off.size {
+    invariant @missing == old @missing and @evidence.suspects == old @evidence.suspects
+    invariant @evidence.bench.machine == before.machine
+    invariant @evidence.bench.is_screw_fitted == before.is_screw_fitted
+    invariant every id, is_off in @evidence.bench.is_off {
+      is_off == (id < part and before.is_off[id])
+    }
+
+    invariant @steps == old @steps + steps_to_close(before, part)
+
     if not @evidence.bench.is_off[part] { continue }
     _ = @play(:put_on(part)) catch _ { panic("the parts are listed from the top row down") }
   }
+}
+
+// Returns the steps that put back the parts from the last one up to `top`.
+pub spec fn steps_to_close(bench: Bench, top: PartId) -> [Step] {
+  if top >= bench.is_off.size { return [] }
+  below = steps_to_close(bench, top + 1)
+  if bench.is_off[top] { below + [Step { move: :put_on(top), outcome: :back_on }] } else { below }
 }
 
 pub fn Job.cost(self) -> Cost {

@@ -17,7 +17,7 @@ pub table Material | sound: Str {
 }
 
 // Where a part is in the side view. Row 0 is on top, and the part takes up `left..right`.
-pub data Place { row: Size, left: Size, right: Size }
+pub data Place { row: Size, left: Size, right: Size } where left < right
 
 pub data Part {
   name: Text,
@@ -30,24 +30,30 @@ pub data Part {
 // The screw in this hole holds `part` still against `motion`.
 pub data Hole { part: PartId, motion: Motion }
 
-// The parts are listed from the top row down.
 pub data Machine { name: Text, parts: List<Part>, holes: List<Hole> }
   where every hole in holes { hole.part < parts.size },
+    // The parts are listed from the top row down.
+    every later in 0..parts.size {
+      every earlier in 0..later { parts[earlier].place.row <= parts[later].place.row }
+    },
     every part in parts {
-      every presser in part.pressed_by { presser < parts.size }
+      every presser in part.pressed_by {
+        presser < parts.size and parts[presser].place.lies_on(part.place)
+      }
     }
 
 pub fn Place.covers(self, lower: Place) -> Bool {
   // One place covers another if it's higher up, and they share a column.
-  claim if @row >= lower.row { not result }
-  claim if @left < @right and lower.left < lower.right {
-    result == (@row < lower.row and max(@left, lower.left) < min(@right, lower.right))
-  }
+  claim result == (@row < lower.row and max(@left, lower.left) < min(@right, lower.right))
 
   @row < lower.row and @left < lower.right and lower.left < @right
 }
 
+fn Place.lies_on(self, lower: Place) -> Bool { @row + 1 == lower.row and @covers(lower) }
+
 pub fn Machine.covers(self, upper: PartId, lower: PartId) -> Bool {
+  claim if result { upper < lower }
+
   @parts[upper].place.covers(@parts[lower].place)
 }
 
