@@ -126,10 +126,27 @@ pub spec fn steps_to_close(bench: Bench, top: PartId) -> [Step] {
 }
 
 pub fn Job.cost(self) -> Cost {
+  // Each removal counts, even of a part that has been off before, and every step takes its time.
+  claim result.parts == @steps.count(step => step.move is :take_off(_))
+  claim result.seconds == @steps.sum(step => seconds_for(@evidence.bench.machine, step.move))
+
   var total = Cost {}
-  for step in @steps {
+  for at, step in @steps {
+    invariant total.parts == @steps[..at].count(done => done.move is :take_off(_))
+    invariant total.seconds
+      == @steps[..at].sum(done => seconds_for(@evidence.bench.machine, done.move))
+
     total = total.plus(cost_of(@evidence.bench.machine, step.move))
   }
 
   total
+}
+
+// The times in README.md, written out apart from the code's own.
+pub spec fn seconds_for(machine: Machine, move: Move) -> Int {
+  match move {
+    :listen(_) => 10
+    :take_off(part) | :put_on(part) => machine.parts.get(part)?.seconds else 0
+    :fit(_) => 20
+  }
 }

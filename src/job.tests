@@ -37,6 +37,15 @@ test "a whole job, with a wrong hole and a part that needn't have come off" {
   expect job.cost() == Cost { parts: 3, seconds: 10 + 2 * 20 + 2 * (30 + 60 + 90) }
 }
 
+test "a part that comes off twice counts twice" {
+  var job = Job.new(doorbell(), cam_tilt)
+  _ = job.play(:take_off(lid))
+  _ = job.play(:put_on(lid))
+  expect job.cost() == Cost { parts: 1, seconds: 2 * 30 }
+  _ = job.play(:take_off(lid))
+  expect job.cost() == Cost { parts: 2, seconds: 3 * 30 }
+}
+
 test "parts count for more than time" {
   expect Cost { parts: 2, seconds: 900 } < Cost { parts: 3, seconds: 60 }
   expect Cost { parts: 2, seconds: 60 } < Cost { parts: 2, seconds: 61 }

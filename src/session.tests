@@ -31,6 +31,11 @@ test "taking a part off says what that changed" {
     """
 }
 
+test "the score counts a part each time that it comes off, and nothing that's free" {
+  lines = ["off a", "hint", "look", "notes", "help", "off d", "close", "kick", "", "on a"]
+  expect reply(cam_tilt, lines, "off a").ends_with("\n[2 parts taken off, 1:30]")
+}
+
 test "a refusal says what's in the way" {
   expect reply(cam_tilt, [], "off d") == "D cam is under A lid and B hood."
   expect reply(cam_tilt, ["off a"], "off a") == "A lid is off the machine."
