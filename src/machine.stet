@@ -59,12 +59,31 @@ pub fn Machine.covers(self, upper: PartId, lower: PartId) -> Bool {
 
 // Returns the parts that can't come off until this one has, whether it covers them itself or not.
 pub fn Machine.parts_held_down_by(self, top: PartId) -> List<PartId> {
+  claim every part in result { @holds_down(top, part) }
+  claim every part in 0..@parts.size {
+    if @holds_down(top, part) { result.has(part) }
+  }
+
   var below = List<PartId>()
   for part in top + 1..@parts.size {
+    invariant every held in below { held < part and @holds_down(top, held) }
+    invariant every held in 0..part {
+      if @holds_down(top, held) { below.has(held) }
+    }
+
     if @covers(top, part) or below.any(between => @covers(between, part)) { below.push(part) }
   }
 
   below
+}
+
+// Says that `top` covers `part`, or holds down something that does.
+pub spec fn Machine.holds_down(self, top: PartId, part: PartId) -> Bool {
+  decreases part
+
+  top < part < @parts.size
+    and (@covers(top, part)
+      or any between in 0..part { @holds_down(top, between) and @covers(between, part) })
 }
 
 pub fn Machine.part_ids(self) -> List<PartId> {

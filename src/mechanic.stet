@@ -1,6 +1,6 @@
 // The careful mechanic, who chooses a move from the evidence alone. Every suspect is as likely as
 // the others, so the best move is the one with the least cost, added up over all of them.
-import ./bench { Move, Outcome }
+import ./bench { Bench, Move, Outcome }
 import ./evidence { Evidence }
 import ./job { Cost, cost_of }
 import ./machine { HoleId, Motion, PartId }
@@ -17,8 +17,12 @@ pub fn suggest(evidence: Evidence) -> Move? {
 pub data Branch { outcome: Outcome, suspects: List<HoleId> }
 
 pub fn branches(evidence: Evidence, move: Move) -> List<Branch> {
+  claim are_branches_of(result, evidence.bench, move, evidence.suspects)
+
   var found = List<Branch>()
-  for hole in evidence.suspects {
+  for done, hole in evidence.suspects {
+    invariant are_branches_of(found, evidence.bench, move, evidence.suspects[..done])
+
     outcome = evidence.bench.outcome(move, hole)
     if found.find_where(branch => branch.outcome == outcome) is some(at) {
       found[at].suspects.push(hole)
@@ -28,6 +32,20 @@ pub fn branches(evidence: Evidence, move: Move) -> List<Branch> {
   }
 
   found
+}
+
+// Says that the branches sort these holes by what the move would reveal, with one for each outcome.
+spec fn are_branches_of(found: [Branch], bench: Bench, move: Move, holes: [HoleId]) -> Bool {
+  (every branch in found {
+    not branch.suspects.is_empty()
+      and branch.suspects == holes.filter(hole => bench.outcome(move, hole) == branch.outcome)
+  })
+    and (every hole in holes {
+      any branch in found { branch.outcome == bench.outcome(move, hole) }
+    })
+    and every later in 0..found.size {
+      every earlier in 0..later { found[earlier].outcome != found[later].outcome }
+    }
 }
 
 // Returns the moves that are worth weighing. Each gets closer to the end, so a search can't loop.
