@@ -111,6 +111,21 @@ spec fn Bench.is_exposed(self, part: PartId) -> Bool {
   }
 }
 
+// Returns a part that can come off now, and is either this one or holds it down.
+pub spec fn Bench.first_to_lift(self, part: PartId) -> PartId {
+  decreases part
+  claim if part < @is_off.size and not @is_off[part] {
+    @is_exposed(result) and (result == part or @machine.holds_down(result, part))
+  }
+
+  if part >= @is_off.size { return part }
+  for upper in 0..part {
+    if not @is_off[upper] and @machine.covers(upper, part) { return @first_to_lift(upper) }
+  }
+
+  part
+}
+
 // Returns what a move would reveal, if the leftover screw came from the hole `missing`.
 pub fn Bench.outcome(self, move: Move, missing: HoleId) -> Outcome {
   spec loose = @machine.holes[missing].part

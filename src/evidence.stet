@@ -5,8 +5,11 @@ import ./machine { HoleId, Machine }
 
 pub type Evidence { pub readonly bench: Bench, pub readonly suspects: List<HoleId> }
   claim every hole in @suspects { hole < @bench.machine.holes.size }
+  // The screw came from somewhere.
+  claim not @suspects.is_empty()
 
 pub fn Evidence.new(take machine: Machine) -> Evidence {
+  proved require not machine.holes.is_empty()
   claim result.is_start_of(old machine)
 
   suspects = machine.hole_ids()
@@ -23,6 +26,7 @@ pub spec fn Evidence.is_start_of(self, machine: Machine) -> Bool {
 
 pub fn Evidence.record(edit self, move: Move, outcome: Outcome) {
   proved require @bench.allows(move)
+  proved require any hole in @suspects { @bench.outcome(move, hole) == outcome }
 
   // The suspects that remain are just those that would have had this outcome.
   claim @suspects == (old @suspects).filter(hole => (old @bench).outcome(move, hole) == outcome)

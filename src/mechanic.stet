@@ -7,6 +7,7 @@ import ./machine { HoleId, Motion, PartId }
 
 // Returns the next move, or none if the job is done.
 pub fn suggest(evidence: Evidence) -> Move? {
+  claim (result is none) == evidence.bench.is_finished()
   claim if result is some(move) { evidence.bench.allows(move) }
 
   var planner = Planner {}
@@ -50,6 +51,7 @@ spec fn are_branches_of(found: [Branch], bench: Bench, move: Move, holes: [HoleI
 
 // Returns the moves that are worth weighing. Each gets closer to the end, so a search can't loop.
 fn sensible_moves(evidence: Evidence) -> List<Move> {
+  claim result.is_empty() == evidence.bench.is_finished()
   claim every move in result { evidence.bench.allows(move) }
 
   moves = if needs_rebuilding(evidence) { rebuilding(evidence) } else { searching(evidence) }
@@ -65,6 +67,10 @@ fn needs_rebuilding(evidence: Evidence) -> Bool {
 
 // Returns the move that puts back the lowest part that has to go on now, if there is one.
 fn rebuilding(evidence: Evidence) -> List<Move> {
+  proved require needs_rebuilding(evidence)
+  claim result.is_empty() == evidence.bench.is_finished()
+  claim every move in result { move is :put_on(_) and evidence.bench.allows(move) }
+
   bench = evidence.bench
   lowest = bench.machine.part_ids().last_where(part => {
     bench.is_off[part]
@@ -74,10 +80,50 @@ fn rebuilding(evidence: Evidence) -> List<Move> {
       }))
   })
 
+  // Each part that has to go back was a candidate, so there's a lowest, and it has no gap under it.
+  prove every part in 0..bench.is_off.size {
+    if has_to_go_back(evidence, part) { lowest is some(found) and part <= found }
+  } by {
+    prove bench.machine.part_ids()[part] == part
+  }
+
+  prove if lowest is some(part) { has_to_go_back(evidence, part) }
+  prove if lowest is some(part) {
+    every lower in 0..bench.is_off.size {
+      if bench.machine.covers(part, lower) and bench.is_off[lower] {
+        has_to_go_back(evidence, lower)
+      }
+    }
+  }
+
+  prove every hole in evidence.suspects {
+    if bench.is_off[bench.machine.holes[hole].part] {
+      has_to_go_back(evidence, bench.machine.holes[hole].part)
+    }
+  }
+
+  prove every part in 0..bench.is_off.size {
+    if bench.is_screw_fitted and bench.is_off[part] { has_to_go_back(evidence, part) }
+  }
+
   if lowest is some(part) { [:put_on(part)] } else { [] }
 }
 
+spec fn has_to_go_back(evidence: Evidence, part: PartId) -> Bool {
+  bench = evidence.bench
+  part < bench.is_off.size
+    and bench.is_off[part]
+    and (bench.is_screw_fitted or any hole in evidence.suspects {
+      part == bench.machine.holes[hole].part
+        or bench.machine.holds_down(bench.machine.holes[hole].part, part)
+    })
+}
+
 fn searching(evidence: Evidence) -> List<Move> {
+  proved require not needs_rebuilding(evidence)
+  claim not result.is_empty()
+  claim every move in result { evidence.bench.allows(move) }
+
   bench = evidence.bench
   var moves = List<Move>()
   for motion in Motion.all {
@@ -90,7 +136,22 @@ fn searching(evidence: Evidence) -> List<Move> {
     moves.push(:fit(hole))
   }
 
-  for part in bench.machine.part_ids() {
+  spec buried = bench.machine.holes[evidence.suspects[0]].part
+  spec top = bench.first_to_lift(buried)
+  prove if moves.is_empty() { bench.refusal(:fit(evidence.suspects[0])) is not none }
+  prove if moves.is_empty() { top != buried }
+  prove if moves.is_empty() {
+    every hole in evidence.suspects { bench.machine.holes[hole].part != top }
+  }
+
+  for at, part in bench.machine.part_ids() {
+    invariant every move in moves { bench.allows(move) }
+    invariant if moves.is_empty() {
+      at <= top
+        and top != buried
+        and every hole in evidence.suspects { bench.machine.holes[hole].part != top }
+    }
+
     if bench.refusal(:take_off(part)) is not none { continue }
 
     // A part's own holes can be tried without taking it off.
@@ -103,6 +164,10 @@ fn searching(evidence: Evidence) -> List<Move> {
 
 // Returns the suspects that can't be reached until this part is off.
 pub fn suspects_under(evidence: Evidence, part: PartId) -> List<HoleId> {
+  claim result == evidence.suspects.filter(
+    hole => evidence.bench.machine.holds_down(part, evidence.bench.machine.holes[hole].part)
+  )
+
   machine = evidence.bench.machine
   below = machine.parts_held_down_by(part)
   evidence.suspects.filter(hole => below.has(machine.holes[hole].part))
