@@ -59,6 +59,8 @@ pub fn Bench.is_covered(self, part: PartId) -> Bool {
 
 // Returns the parts that are off, and belong under this one.
 pub fn Bench.gaps_under(self, part: PartId) -> List<PartId> {
+  require part < @machine.parts.size
+
   @machine.part_ids().filter(lower => @is_off[lower] and @machine.covers(part, lower))
 }
 
@@ -73,6 +75,8 @@ pub fn Bench.is_finished(self) -> Bool {
 }
 
 fn Bench.refusal_to_reach(self, part: PartId) -> Refusal? {
+  require part < @machine.parts.size
+
   if @is_off[part] { return :is_off(part) }
   if @is_covered(part) { return :is_covered(part) }
   none
@@ -80,6 +84,12 @@ fn Bench.refusal_to_reach(self, part: PartId) -> Refusal? {
 
 // Returns why a move can't be made, or none if it can.
 pub fn Bench.refusal(self, move: Move) -> Refusal? {
+  require match move {
+    :listen(_) => true
+    :take_off(part) | :put_on(part) => part < @machine.parts.size
+    :fit(hole) => hole < @machine.holes.size
+  }
+
   claim (result is none) == @allows(move)
 
   match move {
@@ -128,7 +138,10 @@ pub spec fn Bench.first_to_lift(self, part: PartId) -> PartId {
 
 // Returns what a move would reveal, if the leftover screw came from the hole `missing`.
 pub fn Bench.outcome(self, move: Move, missing: HoleId) -> Outcome {
+  require missing < @machine.holes.size
   spec loose = @machine.holes[missing].part
+
+  claim never panics
 
   // It rattles just when the loose part is in place, is moved the way that its screw held it, and
   // has nothing pressing on it. The sound is that part's own.

@@ -52,6 +52,12 @@ pub fn Place.covers(self, lower: Place) -> Bool {
 fn Place.lies_on(self, lower: Place) -> Bool { @row + 1 == lower.row and @covers(lower) }
 
 pub fn Machine.covers(self, upper: PartId, lower: PartId) -> Bool {
+  require upper < @parts.size and lower < @parts.size
+  spec above = @parts[upper].place
+  spec below = @parts[lower].place
+
+  claim result
+    == (above.row < below.row and max(above.left, below.left) < min(above.right, below.right))
   claim if result { upper < lower }
 
   @parts[upper].place.covers(@parts[lower].place)

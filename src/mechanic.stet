@@ -2,16 +2,39 @@
 // the others, so the best move is the one with the least cost, added up over all of them.
 import ./bench { Bench, Move, Outcome }
 import ./evidence { Evidence }
-import ./job { Cost, cost_of }
+import ./job { Cost, Job, cost_of }
 import ./machine { HoleId, Motion, PartId }
+import ./progress { distance, is_useful, tells_suspects_apart, useful_move_gets_closer }
 
 // Returns the next move, or none if the job is done.
 pub fn suggest(evidence: Evidence) -> Move? {
+  // The search ends, and only a sum that overflows or a stack that runs out could crash it.
+  claim terminates
+  claim never panics except [Cost.plus, Cost.times, "deep recursion"]
   claim (result is none) == evidence.bench.is_finished()
-  claim if result is some(move) { evidence.bench.allows(move) }
+  claim if result is some(move) { evidence.bench.allows(move) and is_useful(evidence, move) }
 
   var planner = Planner {}
   sensible_moves(evidence).min_by(move => planner.cost_after(evidence, move))
+}
+
+// Only the prover runs this. From wherever a player has got to, making each suggested move finishes
+// the job, in at most three moves for each part and one for each suspect.
+pub fn follow_suggestions(edit job: Job) {
+  spec start = old job.evidence
+
+  claim terminates
+  claim succeeds and job.evidence.bench.is_finished()
+  claim job.steps.size - old job.steps.size <= 3 * start.bench.is_off.size + start.suspects.size
+
+  while suggest(job.evidence) is some(move) {
+    invariant job.steps.size + distance(job.evidence) <= old job.steps.size + distance(start)
+    decreases distance(job.evidence)
+
+    spec before = job.evidence
+    outcome = job.play(move)
+    proof useful_move_gets_closer(before, move, outcome, job.evidence)
+  }
 }
 
 // One thing that a move might reveal, and the suspects that would then be left.
@@ -19,6 +42,15 @@ pub data Branch { outcome: Outcome, suspects: List<HoleId> }
 
 pub fn branches(evidence: Evidence, move: Move) -> List<Branch> {
   claim are_branches_of(result, evidence.bench, move, evidence.suspects)
+  claim if result.size > 1 { tells_suspects_apart(evidence, move) } by {
+    // The first suspects of two branches have different outcomes.
+    prove every branch in result {
+      evidence.suspects.has(branch.suspects[0])
+        and evidence.bench.outcome(move, branch.suspects[0]) == branch.outcome
+    }
+
+    prove result[0].outcome != result[1].outcome
+  }
 
   var found = List<Branch>()
   for done, hole in evidence.suspects {
@@ -52,7 +84,7 @@ spec fn are_branches_of(found: [Branch], bench: Bench, move: Move, holes: [HoleI
 // Returns the moves that are worth weighing. Each gets closer to the end, so a search can't loop.
 fn sensible_moves(evidence: Evidence) -> List<Move> {
   claim result.is_empty() == evidence.bench.is_finished()
-  claim every move in result { evidence.bench.allows(move) }
+  claim every move in result { evidence.bench.allows(move) and is_useful(evidence, move) }
 
   moves = if needs_rebuilding(evidence) { rebuilding(evidence) } else { searching(evidence) }
   moves.filter(move => evidence.bench.refusal(move) is none)
@@ -122,11 +154,13 @@ spec fn has_to_go_back(evidence: Evidence, part: PartId) -> Bool {
 fn searching(evidence: Evidence) -> List<Move> {
   proved require not needs_rebuilding(evidence)
   claim not result.is_empty()
-  claim every move in result { evidence.bench.allows(move) }
+  claim every move in result { evidence.bench.allows(move) and is_useful(evidence, move) }
 
   bench = evidence.bench
   var moves = List<Move>()
   for motion in Motion.all {
+    invariant every move in moves { bench.allows(move) and is_useful(evidence, move) }
+
     if branches(evidence, :listen(motion)).size > 1 { moves.push(:listen(motion)) }
   }
 
@@ -136,6 +170,7 @@ fn searching(evidence: Evidence) -> List<Move> {
     moves.push(:fit(hole))
   }
 
+  // If no suspect is within reach, the first one is buried, and the loop will come to `top`.
   spec buried = bench.machine.holes[evidence.suspects[0]].part
   spec top = bench.first_to_lift(buried)
   prove if moves.is_empty() { bench.refusal(:fit(evidence.suspects[0])) is not none }
@@ -145,7 +180,7 @@ fn searching(evidence: Evidence) -> List<Move> {
   }
 
   for at, part in bench.machine.part_ids() {
-    invariant every move in moves { bench.allows(move) }
+    invariant every move in moves { bench.allows(move) and is_useful(evidence, move) }
     invariant if moves.is_empty() {
       at <= top
         and top != buried
@@ -178,7 +213,8 @@ type Planner { known: Map<(List<Bool>, List<HoleId>), Cost> = Map() }
 
 // Returns the cost of this move and the best ones after it, added up over the suspects.
 fn Planner.cost_after(edit self, evidence: Evidence, move: Move) -> Cost {
-  proved require evidence.bench.allows(move)
+  proved require evidence.bench.allows(move) and is_useful(evidence, move)
+  decreases (distance(evidence), 0)
 
   var each_suspect = cost_of(evidence.bench.machine, move)
   if move is :take_off(part) {
@@ -189,6 +225,7 @@ fn Planner.cost_after(edit self, evidence: Evidence, move: Move) -> Cost {
   for branch in branches(evidence, move) {
     var next = evidence
     next.record(move, branch.outcome)
+    proof useful_move_gets_closer(evidence, move, branch.outcome, next)
     total = total.plus(@cost_to_fit(next))
   }
 
@@ -196,6 +233,8 @@ fn Planner.cost_after(edit self, evidence: Evidence, move: Move) -> Cost {
 }
 
 fn Planner.cost_to_fit(edit self, evidence: Evidence) -> Cost {
+  decreases (distance(evidence), 1)
+
   if evidence.bench.is_screw_fitted { return Cost {} }
   position = (evidence.bench.is_off, evidence.suspects)
   if @known.get(position) is some(cost) { return cost }
