@@ -2,6 +2,7 @@ import ./factory { Difficulty }
 import ./job { Job }
 import ./machine { Machine }
 import ./samples { bell, bell_shake, belt_rock, cam, cam_tilt, doorbell, hood, lid, spring }
+import ./samples { every_move }
 
 fn evidence_after(missing: HoleId, moves: [Move]) -> Evidence {
   var job = Job.new(doorbell(), missing)
@@ -36,12 +37,6 @@ test "if the loose part is off, it goes back after what's under it, and the cove
 test "there's nothing to suggest once the job is done" {
   moves: List<Move> = [:take_off(lid), :take_off(hood), :fit(cam_tilt), :put_on(hood), :put_on(lid)]
   expect suggest(evidence_after(cam_tilt, moves)) is none
-}
-
-fn every_move(machine: Machine) -> List<Move> {
-  Motion.all.map(motion => Move.listen(motion))
-    + machine.part_ids().flat_map(part => [Move.take_off(part), Move.put_on(part)])
-    + machine.hole_ids().map(hole => Move.fit(hole))
 }
 
 test "the suggestions finish the job from any mess" (number: Int, level: Difficulty, picks: [u8]) {

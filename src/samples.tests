@@ -3,7 +3,8 @@
 //     [ A lid      ][ B hood     ]      A presses on C, and B on E.
 //     [ C bell ][ D cam ][ E belt ]     D presses on F.
 //     [ F spring         ][ G gear ]
-import ./machine { Hole, Machine, Material, Part, PartId, Place }
+import ./bench { Move }
+import ./machine { Hole, Machine, Material, Motion, Part, PartId, Place }
 
 pub const lid = 0
 pub const hood = 1
@@ -45,4 +46,10 @@ pub fn doorbell() -> Machine {
       Hole { part: gear, motion: :tilt },
     ],
   }
+}
+
+pub fn every_move(machine: Machine) -> List<Move> {
+  Motion.all.map(motion => Move.listen(motion))
+    + machine.part_ids().flat_map(part => [Move.take_off(part), Move.put_on(part)])
+    + machine.hole_ids().map(hole => Move.fit(hole))
 }

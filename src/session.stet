@@ -1,4 +1,6 @@
 // The conversation with the player: a line comes in, and whole lines go out.
+part secrecy
+
 import ./advice
 import ./bench { Move }
 import ./command

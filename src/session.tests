@@ -1,4 +1,5 @@
-import ./samples { bell_shake, cam_tilt, doorbell }
+import ./mechanic
+import ./samples { bell_shake, cam_tilt, doorbell, every_move }
 
 // Returns a session on the doorbell, after these lines.
 fn after(missing: Size, lines: [Str]) -> Session {
@@ -75,6 +76,58 @@ test "two jobs say the same until the machine itself tells them apart" {
   }
 
   panic("the hints should have finished the job")
+}
+
+// What a player types next: any line that names the machine's own parts and holes, one that's sure
+// to be allowed, or what the mechanic suggests.
+type Pick = any_line(u8) | allowed_move(u8) | suggestion
+type Picks = List<Pick> where it.size <= 24
+
+fn line_for(session: Session, pick: Pick) -> Text {
+  bench = session.job.evidence.bench
+  moves = every_move(bench.machine)
+  match pick {
+    :any_line(n) => {
+      lines = ["notes", "hint", "look", "close", "help", "kick"].map(line => "{line}")
+        + moves.map(move => narration.command_for(bench.machine, move))
+      lines[Int(n) % lines.size]
+    }
+    :allowed_move(n) => {
+      allowed = moves.filter(move => bench.refusal(move) is none)
+      narration.command_for(bench.machine, allowed[Int(n) % allowed.size])
+    }
+    :suggestion => {
+      move = mechanic.suggest(session.job.evidence) else return "close"
+      narration.command_for(bench.machine, move)
+    }
+  }
+}
+
+// The same lines are typed into a twin of the job for each hole. If a reply gave the answer away,
+// too few twins would match it, and if the notes knew more than was said, too many would.
+test "the holes that would have given the same replies are just the suspects" (
+  number: Int,
+  difficulty: Difficulty,
+  picks: Picks,
+) {
+  set_time_limit(120s)
+  var real = Session.new(number, difficulty)
+  machine = real.job.evidence.bench.machine
+  var twins = machine.hole_ids()
+    .map(hole => (hole, Session { number, difficulty, job: Job.new(machine, hole) }))
+  expect twins.all(((_, twin)) => twin.opening() == real.opening())
+
+  for pick in picks {
+    line = line_for(real, pick)
+    said = real.respond(line)
+    var matching = List<(Size, Session)>()
+    for edit twin in twins {
+      if twin.1.respond(line) == said { matching.push(twin) }
+    }
+
+    twins = matching
+    expect twins.map(((hole, _)) => hole) == real.job.evidence.suspects
+  }
 }
 
 test "giving up shows the answer, and the job can't be played after that" {
