@@ -26,6 +26,15 @@ pub fn report(played: Job) -> Text {
 
 // Has the mechanic do the job, and returns each move with its reason and what came of it.
 fn solve(edit job: Job) -> Text {
+  claim job.evidence.bench.is_finished()
+  claim job.evidence.bench.machine == old job.evidence.bench.machine
+  claim every hole in job.evidence.suspects { hole == (old job).answer() }
+
+  // Until the screw is in, the only moves that are made, even on a copy, are the suggested ones.
+  claim before Job.play(played, move) {
+    played.evidence.bench.is_screw_fitted or mechanic.suggest(played.evidence) == move
+  }
+
   var lines = List<Text>()
   indent = " ".repeat(10)
   machine = job.evidence.bench.machine

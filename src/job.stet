@@ -51,6 +51,9 @@ pub fn Job.new(take machine: Machine, missing: HoleId) -> Job {
   Job { missing, evidence: Evidence.new(machine) }
 }
 
+// Claims in other modules can name the answer, but their code can't.
+pub spec fn Job.answer(self) -> HoleId { @missing }
+
 // Returns the same job as it was at the start, with nothing yet found out.
 pub fn Job.restarted(self) -> Job {
   claim result.missing == @missing

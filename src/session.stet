@@ -3,10 +3,10 @@ part secrecy
 
 import ./advice
 import ./bench { Move }
-import ./command
+import ./command { Command }
 import ./debrief
 import ./factory { Difficulty }
-import ./job { Job, Step }
+import ./job { Job, Step, steps_to_close }
 import ./narration
 
 type Stage = working | job_ended | quit
@@ -32,6 +32,12 @@ fn Session.job_sheet(self) -> Text {
 
 // Returns the reply to a line, which is empty if the line was blank.
 pub fn Session.respond(edit self, line: Str) -> Text {
+  claim if command.parse((old @job).evidence.bench.machine, line) returns typed {
+    @obeys(old self, typed)
+  } else {
+    identical(self, old self)
+  }
+
   typed = command.parse(@job.evidence.bench.machine, line) catch mistake { return mistake.message }
   match typed {
     :move(_) | :close | :hint | :give_up if @stage is not :working =>
@@ -54,6 +60,40 @@ pub fn Session.respond(edit self, line: Str) -> Text {
       "You hang up your apron."
     }
   }
+}
+
+// Says what a command does to the session. One that's refused, or only asks, changes nothing.
+pub spec fn Session.obeys(self, before: Session, typed: Command) -> Bool {
+  bench = before.job.evidence.bench
+  is_working = before.stage is :working
+  match typed {
+    :move(move) if is_working and bench.allows(move) => {
+      outcome = bench.outcome(move, before.job.answer())
+      @continues(before)
+        and @job.evidence.bench.is_after(bench, move, outcome)
+        and @job.evidence.suspects
+          == before.job.evidence.suspects.filter(hole => bench.outcome(move, hole) == outcome)
+        and @job.steps == before.job.steps + [Step { move, outcome }]
+    }
+    :close if is_working and bench.is_screw_fitted => @continues(before)
+      and @job.evidence.bench.is_finished()
+      and @job.steps == before.job.steps + steps_to_close(bench, 0)
+    :give_up if is_working => identical(self, Session { ..before, stage: :job_ended })
+    :next(_) => @stage is :working
+      and @job.steps.is_empty()
+      and @job.evidence.is_start_of(@job.evidence.bench.machine)
+    :quit => identical(self, Session { ..before, stage: :quit })
+    else => identical(self, before)
+  }
+}
+
+// Says that this is still the same job, with the same answer, and that it's over just if it's done.
+spec fn Session.continues(self, before: Session) -> Bool {
+  @number == before.number
+    and @difficulty == before.difficulty
+    and @job.evidence.bench.machine == before.job.evidence.bench.machine
+    and @job.answer() == before.job.answer()
+    and if @job.evidence.bench.is_finished() { @stage is :job_ended } else { @stage is :working }
 }
 
 fn Session.make_move(edit self, move: Move) -> Text {
