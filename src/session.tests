@@ -1,5 +1,6 @@
 import ./mechanic
 import ./samples { bell_shake, cam_tilt, doorbell, every_move }
+import ./words
 
 // Returns a session on the doorbell, after these lines.
 fn after(missing: Size, lines: [Str]) -> Session {
@@ -151,12 +152,35 @@ const vocabulary: List<Text> = [
   "give up", "next", "help",
 ]
 
-test "every reply fits an 80-column terminal" (number: Int, is_easy: Bool, picks: [u8]) {
+fn fits_terminal(text: Str) -> Bool {
+  not text.is_empty() and text.lines().all(line => line.size < 80)
+}
+
+test "every reply fits an 80-column terminal" (number: Int, difficulty: Difficulty, picks: [u8]) {
   set_time_limit(120s)
-  var session = Session.new(number, if is_easy { :easy } else { :medium })
-  expect session.opening().lines().all(line => line.size < 80)
+  var session = Session.new(number, difficulty)
+  expect fits_terminal(session.opening())
   for pick in picks {
-    text = session.respond(vocabulary[Int(pick) % vocabulary.size])
-    expect not text.is_empty() and text.lines().all(line => line.size < 80)
+    expect fits_terminal(session.respond(vocabulary[Int(pick) % vocabulary.size]))
   }
+}
+
+// Random lines seldom get to the bottom rows, where a refusal lists the most parts.
+test "replies fit at every stage of stripping a hard machine" {
+  set_time_limit(120s)
+  var session = Session.new(each(1..=10), :hard)
+  machine = session.job.evidence.bench.machine
+  for part in machine.part_ids() {
+    for move in every_move(machine) {
+      var trial = copy session
+      expect fits_terminal(trial.respond(narration.command_for(machine, move)))
+    }
+
+    for line in ["hint", "off {words.letter(part)}", "look", "notes"] {
+      expect fits_terminal(session.respond(line))
+    }
+  }
+
+  expect not session.job.evidence.bench.is_off.has(false)
+  expect fits_terminal(session.respond("give up"))
 }
