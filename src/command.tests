@@ -16,6 +16,18 @@ test "leaving a job" {
   expect parse(doorbell(), "next week") fails Mistake.unknown_difficulty
 }
 
+test "the other words for a command" {
+  (word, usual) = each(
+    ("remove a", "off a"),
+    ("replace a", "on a"),
+    ("try c2", "fit c2"),
+    ("reassemble", "close"),
+    ("?", "help"),
+    ("exit", "quit"),
+  )
+  expect parse(doorbell(), word) == parse(doorbell(), usual)
+}
+
 test "a blank line is no command" { expect parse(doorbell(), each("", " \t")) == :nothing }
 
 test "mistakes" {
