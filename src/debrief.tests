@@ -1,4 +1,6 @@
 import ./bench { Move }
+import ./factory { Difficulty }
+import ./machine { PartId }
 import ./samples { bell, bell_shake, belt_rock, cam, doorbell, gear_tilt, hood, lid, spring_tilt }
 
 fn job_after(missing: HoleId, moves: [Move]) -> Job {
@@ -48,6 +50,25 @@ test "going straight to a hole takes off only what's in its way" {
   expect direct_cost(doorbell(), gear_tilt) == Cost { parts: 2, seconds: 20 + 2 * (90 + 75) }
   expect direct_cost(doorbell(), spring_tilt)
     == Cost { parts: 4, seconds: 20 + 2 * (30 + 90 + 60 + 45) }
+}
+
+// Takes off what covers a part, and nothing else.
+fn uncover(edit job: Job, part: PartId) {
+  while job.evidence.bench.parts_over(part).first() is some(upper) {
+    uncover(edit job, upper)
+    _ = job.play(:take_off(upper))
+  }
+}
+
+test "knowing the answer costs what it takes to play that way" (number: Int, level: Difficulty) {
+  machine = factory.new_job(number, level).evidence.bench.machine
+  for id, hole in machine.holes {
+    var job = Job.new(machine, id)
+    uncover(edit job, hole.part)
+    _ = job.play(:fit(id))
+    job.reassemble()
+    expect job.cost() == direct_cost(machine, id)
+  }
 }
 
 test "the verdict goes by parts, and then by time" {

@@ -68,3 +68,43 @@ test "any machine is square, and has a mark for each press" (number: Int, level:
 
   expect view.count("vvv") == bench.machine.parts.sum(part => part.pressed_by.size)
 }
+
+// The proofs are about the machine, and the player has only the picture, so these read it back.
+test "the picture shows where each part is, and what presses on it" (
+  number: Int,
+  level: Difficulty,
+) {
+  bench = factory.new_job(number, level).evidence.bench
+  lines = side_view(bench).lines()
+  for id, part in bench.machine.parts {
+    Place { row, left, right } = part.place
+    label = lines[4 * row + 1][6 * left..6 * right - 1]
+    expect label.trim_chars("|").trim() == "{words.letter(id)} {part.name}"
+    expect lines[4 * row + 2][..6 * right - 1].ends_with(" {words.clock(part.seconds)} -+")
+
+    for upper, above in bench.machine.parts {
+      if above.place.row + 1 != row or not bench.machine.covers(upper, id) { continue }
+      marks = lines[4 * row - 1].pad_end(80)
+      overlap = marks[6 * max(left, above.place.left)..6 * min(right, above.place.right)]
+      expect overlap.trim() == if part.pressed_by.has(upper) { "vvv" } else { ":" }
+    }
+  }
+}
+
+test "the chart shows each screw's part, sound and motion" (number: Int, level: Difficulty) {
+  bench = factory.new_job(number, level).evidence.bench
+  machine = bench.machine
+  rows = screw_chart(bench, machine.hole_ids()).lines()[1..].map(line => {
+    line.split_text("  ").map(cell => "{cell.trim()}").filter(cell => not cell.is_empty())
+  })
+
+  expect rows.sum(row => row[2..5].count(cell => cell != ".")) == machine.holes.size
+  for id, hole in machine.holes {
+    part = machine.parts[hole.part]
+    row = rows.first_where(cells => cells[0] == words.part_name(machine, hole.part))
+      else panic("each part with a screw has a row")
+    expect row[1] == part.material.sound
+    expect row[2 + Int(hole.motion)] == words.hole_name(machine, id)
+    expect row[5..] == part.pressed_by.map(presser => words.part_name(machine, presser))
+  }
+}
