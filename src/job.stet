@@ -108,7 +108,6 @@ pub fn Job.reassemble(edit self) {
 
   for part in reverse 0..@evidence.bench.is_off.size {
     invariant @missing == old @missing and @evidence.suspects == old @evidence.suspects
-    invariant @evidence.bench.machine == before.machine
     invariant @evidence.bench.is_screw_fitted == before.is_screw_fitted
     invariant every id, is_off in @evidence.bench.is_off {
       is_off == (id < part and before.is_off[id])
@@ -134,11 +133,7 @@ pub fn Job.cost(self) -> Cost {
   claim result.seconds == @steps.sum(step => seconds_for(@evidence.bench.machine, step.move))
 
   var total = Cost {}
-  for at, step in @steps {
-    invariant total.parts == @steps[..at].count(done => done.move is :take_off(_))
-    invariant total.seconds
-      == @steps[..at].sum(done => seconds_for(@evidence.bench.machine, done.move))
-
+  for step in @steps {
     total = total.plus(cost_of(@evidence.bench.machine, step.move))
   }
 

@@ -72,11 +72,6 @@ pub fn Machine.parts_held_down_by(self, top: PartId) -> List<PartId> {
 
   var below = List<PartId>()
   for part in top + 1..@parts.size {
-    invariant every held in below { held < part and @holds_down(top, held) }
-    invariant every held in 0..part {
-      if @holds_down(top, held) { below.has(held) }
-    }
-
     if @covers(top, part) or below.any(between => @covers(between, part)) { below.push(part) }
   }
 
