@@ -42,26 +42,55 @@ covered (`:`) still rattles. A lucky player finishes this job with `off B`, `roc
 Fewer parts wins, and time breaks a tie. The mechanic plays the odds, so a hunch can beat them.
 
 ## What's proved
+**The machine** (src/bench.stet, src/job.stet)
 - No part is ever off while one that covers it is on. A move is refused just when the rules forbid
   it, and then the job is unchanged.
+- A move that's allowed is carried out: the part that it names, and no other, comes off or goes on.
 - No move changes which hole is empty. The machine rattles just when the loose part is in place,
   unpressed and moved the way that its screw held it, and the sound is that part's.
-- The list of possible holes always has the real one, and a move drops just the holes that would
-  have given a different result.
-- The screw fits only its own hole, and a job counts as finished only with it fitted and every part on.
-- Any move that the mechanic suggests is allowed.
+- The list of possible holes starts with all of them and always has the real one. A move drops just
+  the holes that would have given a different result.
+- The screw fits only its own hole, and then stays in. Closing up puts every part back.
+- The score counts every removal, even of a part that has been off before, and the time of every
+  move, as in the table above.
 
-These are about the rules. Reading your commands and putting the results into words and pictures are
-only tested.
+**The commands** (src/session.stet)
+- A move that you type is that move on the same job, with the same answer. A refused move, a line
+  that isn't understood, `look`, `notes`, `hint` and `help` change nothing.
+- A job ends just when the screw is in and every part is on, unless you give up, go on or quit.
+
+**The mechanic** (src/mechanic.stet, src/secrecy.stet, src/debrief.stet)
+- Nobody peeks. Two jobs that have looked and sounded the same give the same reply to any line,
+  whichever holes are empty, unless it's `give up` or a move whose result differs. That holds even
+  between jobs with different numbers, except for `look` and `next`, which show the number.
+- There's a suggestion until the job is done, and it's always allowed. From wherever you've got to,
+  following the suggestions finishes the job, in at most three moves for each part and one for each
+  possible hole.
+- The search for a suggestion ends, and could crash only if a cost overflowed or it ran out of stack
+  or memory.
+- The replay starts with the same machine and answer, and nothing known. It makes only the suggested
+  moves until the screw is in, and then closes up.
+
+The proofs start once a line has been read as a command, and stop at the game's state. They show that
+a reply gives nothing away, but not that its words and pictures are right. They don't cover how long a
+reply takes, or the reading and printing in src/main.stet.
 
 ## What's only tested
-- The mechanic doesn't peek. Its planner is given only the evidence, a type with no answer in it,
-  and tests compare the hints in jobs that differ only in the answer.
-- Following the hints finishes the job, even after a mess of random moves.
+- Reading your commands, and putting the results, the hints and the debrief into words and pictures.
+  On generated machines, the picture and the chart are read back, and the holes that would have given
+  the same replies are compared with the list of possible ones.
 - From the start of a job, no way of playing takes off fewer parts on average than the mechanic. This
   is compared with an exhaustive search, on 42 machines. The mechanic's time is good, but isn't
   always the least possible.
-- Generated machines are well formed, a job's number always gives the same job, and replies fit 80
-  columns.
+- The score for "Knowing the answer", and that parts count for more than time.
+- Every hole is as likely to be the empty one, whatever the machine looks like. This is counted over
+  5,000 jobs of each difficulty, so a slight bias could pass.
+- A job's number always gives the same job. 210 numbers are pinned for each difficulty.
+- Generated machines fill their rows, and have screws in every part but the covers.
+- Replies fit 80 columns, at every difficulty, and the exit codes are right.
 
-Indexes and arithmetic that the compiler couldn't prove safe are checked at run time.
+## What's checked at run time
+- As a machine is built: its parts have a width and are listed from the top down, each hole is in one
+  of them, and a part presses only on one that it lies directly on. The proofs rely on this.
+- That a move names a part or a hole that the machine has, and any other index or arithmetic that the
+  compiler couldn't prove safe.
