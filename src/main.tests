@@ -20,6 +20,21 @@ test "each line gets its reply, until quit" with scenarios {
   })
 }
 
+test "--help lists the options, and starts no game" with scenarios {
+  with_game(() => {
+    expect run_command("--help", input: "look\n") == CommandResult {
+      stdout: """
+        usage: one-screw [options]
+        A puzzle: find where the leftover screw belongs, taking off as few parts as you can.
+          -d, --difficulty NAME  how large the machine is (one of easy, medium, hard) (medium by default)
+          -j, --job NUMBER       play this job, instead of a random one
+          -h, --help
+
+        """,
+    }
+  })
+}
+
 test "a wrong option is refused" with scenarios {
   with_game(() => {
     for arguments in ["--job x", "--difficulty silly", "extra"] {

@@ -17,7 +17,14 @@ status=0
 test "$status" = 1
 grep -q '^one-screw: ' error
 
-status=0
-"$PROGRAM" --job 1 < /dev/null > /dev/full 2> error || status=$?
-test "$status" = 1
-grep -q '^one-screw: ' error
+for option in --job=1 --help; do
+  status=0
+  "$PROGRAM" "$option" < /dev/null > /dev/full 2> error || status=$?
+  test "$status" = 1
+  grep -q '^one-screw: ' error
+
+  status=0
+  "$PROGRAM" "$option" < /dev/null >&- 2> error || status=$?
+  test "$status" = 1
+  grep -q '^one-screw: ' error
+done
