@@ -27,8 +27,18 @@ fn play(options: Options) {
   }
 }
 
-fn main() -> u8 {
-  options = cli.read<Options>("one-screw") catch e { return cli.report(e) }
-  play(options) catch e { return io.report(1, "one-screw: {e}") }
+fn run() -> u8 {
+  // If cli printed the help itself, output that failed would exit with 101 and not 1.
+  options = cli.read<Options>("one-screw", prints_help: false) catch e {
+    if e.reason is not :help { return cli.report(e) }
+    io.write_stdout(e.help.map(line => "{line}\n").join(""))
+    return 0
+  }
+
+  play(options)
   0
+}
+
+fn main() -> u8 {
+  run() catch e { io.report(1, "one-screw: {e}") }
 }
