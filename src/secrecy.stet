@@ -11,19 +11,34 @@ pub spec fn look_the_same(one: Session, other: Session) -> Bool {
     and one.job.steps == other.job.steps
 }
 
-// At the start, a machine looks the same whichever hole is empty.
-pub proof fn openings_match(number: Int, difficulty: Difficulty, one: Job, other: Job) {
-  require one.evidence.is_start_of(other.evidence.bench.machine) and one.steps.is_empty()
-  require other.evidence.is_start_of(other.evidence.bench.machine) and other.steps.is_empty()
+// A job's number is only a label. What follows it on the sheet is the same for two such sessions.
+pub proof fn sheets_match(one: Session, other: Session) {
+  require look_the_same(one, other)
 
-  spec first = Session { number, difficulty, job: one }
-  spec second = Session { number, difficulty, job: other }
+  claim if one.job_sheet() returns first and other.job_sheet() returns second {
+    first.strip_prefix("Job {one.number} ") is some(rest)
+      and second.strip_prefix("Job {other.number} ") == rest
+  }
+}
 
-  claim look_the_same(first, second) and first.opening() == second.opening()
+// At the start, a machine looks the same whichever hole is empty, and so does all before its sheet.
+pub proof fn openings_match(one: Session, other: Session) {
+  spec machine = one.job.evidence.bench.machine
+
+  require one.difficulty == other.difficulty and one.stage == other.stage
+  require one.job.evidence.is_start_of(machine) and one.job.steps.is_empty()
+  require other.job.evidence.is_start_of(machine) and other.job.steps.is_empty()
+
+  claim look_the_same(one, other)
+  claim if one.opening() returns first and other.opening() returns second {
+    first.strip_suffix(one.job_sheet()) is some(preface)
+      and second.strip_suffix(other.job_sheet()) == preface
+  }
 }
 
 // Two such sessions give the same reply to any line, and still look the same afterward, unless the
-// line is a move with different outcomes in the two, or gives up.
+// line is a move with different outcomes in the two, or gives up. If their numbers differ, a reply
+// that shows the number is left to `sheets_match`.
 pub fn replies_match(edit one: Session, edit other: Session, line: Str) -> ProofOnly<Bool>
     fails nothing {
   proved require look_the_same(one, other)

@@ -38,6 +38,11 @@ pub fn Session.respond(edit self, line: Str) -> Text {
     identical(self, old self)
   }
 
+  // These show the job's number, so secrecy.stet covers them through the sheet.
+  claim if command.parse((old @job).evidence.bench.machine, line) returns :look | :next(_) {
+    result == @job_sheet()
+  }
+
   typed = command.parse(@job.evidence.bench.machine, line) catch mistake { return mistake.message }
   match typed {
     :move(_) | :close | :hint | :give_up if @stage is not :working =>
