@@ -8,6 +8,13 @@ import ./narration
 import ./words { clock, hole_name, paragraph, part_name }
 
 pub fn report(played: Job) -> Text {
+  // The mechanic gets the same machine and answer, and none of what the player found out.
+  claim before solve(job) {
+    job.evidence.is_start_of(played.evidence.bench.machine)
+      and job.steps.is_empty()
+      and job.answer() == played.answer()
+  }
+
   var replay = played.restarted()
   story = solve(edit replay)
 
