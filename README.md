@@ -81,8 +81,8 @@ reply takes, or the reading and printing in src/main.stet.
   On generated machines, the picture and the chart are read back, and the holes that would have given
   the same replies are compared with the list of possible ones.
 - From the start of a job, no way of playing takes off fewer parts on average than the mechanic. This
-  is compared with an exhaustive search, on 42 machines. The mechanic's time is good, but isn't
-  always the least possible.
+  is compared with an exhaustive search, on 42 machines. On the 40 easy and medium ones, no way that
+  takes off as few is quicker either. Once you've strayed from the hints, they aren't always the best.
 - The score for "Knowing the answer", and that parts count for more than time.
 - Every hole is as likely to be the empty one, whatever the machine looks like. This is counted over
   5,000 jobs of each difficulty, so a slight bias could pass.

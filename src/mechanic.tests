@@ -53,7 +53,9 @@ test "the suggestions finish the job from any mess" (number: Int, level: Difficu
 
 // A slow model that shares nothing with the planner or the rules. It returns the fewest removals,
 // added up over the suspects, that any way of playing can manage. Listening and trying holes take
-// no parts off, so it does all that it can of both, and then tries every removal.
+// no parts off, so it does all that it can of both, and then tries every removal. It never puts a
+// part back: a generated part has one presser at most, so that could only silence holes that it has
+// already heard apart from the rest.
 fn fewest_removals(
   machine: Machine,
   is_off: [Bool],
@@ -96,18 +98,22 @@ fn is_bare(machine: Machine, is_off: [Bool], part: PartId) -> Bool {
   })
 }
 
-// Follows the suggestions in jobs that have gone the same way so far, and adds up the removals.
-fn mechanic_removals(take jobs: List<Job>) -> Int {
+// Follows the suggestions in jobs that have gone the same way so far, and adds up the costs.
+fn mechanic_cost(take jobs: List<Job>) -> Cost {
   expect jobs.all(job => job.evidence == jobs[0].evidence)
-  move = suggest(jobs[0].evidence) else return jobs.sum(job => job.cost().parts)
+  move = suggest(jobs[0].evidence) else return Cost {
+    parts: jobs.sum(job => job.cost().parts),
+    seconds: jobs.sum(job => job.cost().seconds),
+  }
+
   var by_outcome = Map<Outcome, List<Job>>()
   for edit job in jobs {
     outcome = job.play(move)
     by_outcome.get_or_insert(outcome, []).push(job)
   }
 
-  var total = 0
-  for _, group in by_outcome { total += mechanic_removals(copy group) }
+  var total = Cost {}
+  for _, group in by_outcome { total = total.plus(mechanic_cost(copy group)) }
   total
 }
 
@@ -119,5 +125,69 @@ test "no way of playing takes off fewer parts on average" {
   holes = bench.machine.hole_ids()
   jobs = holes.map(hole => Job.new(bench.machine, hole))
   var known = Map<Text, Int>()
-  expect mechanic_removals(jobs) == fewest_removals(bench.machine, bench.is_off, holes, edit known)
+  expect mechanic_cost(jobs).parts
+    == fewest_removals(bench.machine, bench.is_off, holes, edit known)
+}
+
+// A slower model, which counts time too. It tries every removal, every motion that could tell
+// suspects apart, and the holes in every order. The cost is added up over the suspects.
+fn least_cost(
+  machine: Machine,
+  is_off: [Bool],
+  suspects: [HoleId],
+  edit known: Map<Text, Cost>,
+) -> Cost {
+  if suspects.is_empty() { return Cost {} }
+  position = "{is_off} {suspects}"
+  if known.get(position) is some(total) { return total }
+
+  count = suspects.size
+  var totals = List<Cost>()
+  for motion in Motion.all {
+    var groups = Map<Text, List<HoleId>>()
+    for id in suspects {
+      hole = machine.holes[id]
+      part = machine.parts[hole.part]
+      rattles = hole.motion == motion and part.pressed_by.all(presser => is_off[presser])
+      groups.get_or_insert(if rattles { "{part.material}" } else { "" }, []).push(id)
+    }
+
+    if groups.size == 1 { continue }
+    var total = Cost { seconds: 10 * count }
+    for _, group in groups {
+      total = total.plus(least_cost(machine, is_off, group, edit known))
+    }
+
+    totals.push(total)
+  }
+
+  for tried in suspects {
+    if not is_bare(machine, is_off, machine.holes[tried].part) { continue }
+    rest = least_cost(machine, is_off, suspects.filter(id => id != tried), edit known)
+    totals.push(rest.plus(Cost { seconds: 20 * count }))
+  }
+
+  for id, part in machine.parts {
+    if is_off[id] or not is_bare(machine, is_off, id) { continue }
+    var next = copy is_off
+    next[id] = true
+
+    // If the empty hole is in this part, it's seen, and only has to be fitted.
+    unseen = suspects.filter(hole => machine.holes[hole].part != id)
+    seconds = 2 * part.seconds * count + 20 * (count - unseen.size)
+    totals.push(least_cost(machine, next, unseen, edit known).plus(Cost { parts: count, seconds }))
+  }
+
+  least = totals.min() else panic("a suspect is within reach, or has something on top")
+  known[position] = least
+  least
+}
+
+test "of the ways that take off the fewest parts, the mechanic's is the quickest" {
+  set_time_limit(120s)
+  bench = factory.new_job(each(1..=20), each(:easy, :medium)).evidence.bench
+  holes = bench.machine.hole_ids()
+  jobs = holes.map(hole => Job.new(bench.machine, hole))
+  var known = Map<Text, Cost>()
+  expect mechanic_cost(jobs) == least_cost(bench.machine, bench.is_off, holes, edit known)
 }
