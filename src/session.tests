@@ -184,3 +184,29 @@ test "replies fit at every stage of stripping a hard machine" {
   expect not session.job.evidence.bench.is_off.has(false)
   expect fits_terminal(session.respond("give up"))
 }
+
+// Returns the letters of the parts that a reply lists after a label.
+fn letters_after(label: Str, said: Str) -> List<Text> {
+  (_, some(rest)) = said.cut_text(label) else return []
+  rest.cut('.').0.words().filter(word => word.size == 1).map(word => "{word}")
+}
+
+// The player goes by these lines to know when it's worth listening again.
+test "a removal lists just the parts that it uncovers, and those that it stops pressing" (
+  number: Int,
+  difficulty: Difficulty,
+) {
+  var session = Session.new(number, difficulty)
+  machine = session.job.evidence.bench.machine
+  parts = machine.part_ids()
+
+  // The parts come off in order, so the ones still on are those after `lifted`.
+  for lifted in parts {
+    uncovered =
+      parts.filter(part => parts.last_where(upper => machine.covers(upper, part)) == lifted)
+    released = parts.filter(part => machine.parts[part].pressed_by.max() == lifted)
+    said = session.respond("off {words.letter(lifted)}")
+    expect letters_after("Now uncovered:", said) == uncovered.map(part => words.letter(part))
+    expect letters_after("No longer pressed:", said) == released.map(part => words.letter(part))
+  }
+}
