@@ -6,6 +6,10 @@
   for the mechanic.
 - **Does a rattle say which part it is?** That would leave nothing to work out. Here the player
   hears only what the part is made of.
+- **Should a hint ever put a part back, to silence what it presses on?** Here it never does. That
+  loses nothing from the start of a job, but it can after you've lifted a part without listening
+  first. In medium job 385, after `off B`, the hints take off 2 more parts on average, where 1.9
+  would do. Weighing such moves would need a new proof that the hints finish the job.
 
 ## Rules that must always hold
 1. A part comes off only after everything covering it is off, and goes back only after everything
