@@ -61,9 +61,8 @@ Fewer parts wins, and time breaks a tie. The mechanic plays the odds, so a hunch
 
 **The mechanic** (src/mechanic.stet, src/secrecy.stet, src/debrief.stet)
 - Nobody peeks. Two jobs that have looked and sounded the same give the same reply to any line,
-  whichever holes are empty, unless it's `give up` or a move whose result differs. A job's number
-  gives nothing away either: the opening, `look` and `next` show it only as a label, beside the
-  machine that you're working on.
+  whichever holes are empty, unless it's `give up` or a move whose result differs. Nor does a reply
+  work out the answer from the job's number, which is only shown as a label.
 - There's a suggestion until the job is done, and it's always allowed. From wherever you've got to,
   following the suggestions finishes the job, in at most three moves for each part and one for each
   possible hole.
