@@ -1,15 +1,7 @@
 # Notes
 
 ## Open questions about the spec
-- **Which counts more, parts or time?** The spec asks for as few parts off as possible, and also
-  gives each removal a time. Here parts come first, and time breaks a tie, both for the player and
-  for the mechanic.
-- **Does a rattle say which part it is?** That would leave nothing to work out. Here the player
-  hears only what the part is made of.
-- **Should a hint ever put a part back, to silence what it presses on?** Here it never does. That
-  loses nothing from the start of a job, but it can after you've lifted a part without listening
-  first. In medium job 385, after `off B`, the hints take off 2 more parts on average, where 1.9
-  would do. Weighing such moves would need a new proof that the hints finish the job.
+None.
 
 ## Rules that must always hold
 1. A part comes off only after everything covering it is off, and goes back only after everything
@@ -21,15 +13,35 @@
 5. A hint is always a move that I can make, and following the hints always finishes the job.
 6. A move that's refused costs me nothing and changes nothing.
 7. A job is done only when the screw is in its own hole and every part is back on.
+8. Par plus choices plus luck is exactly the last forecast. For a finished job, that's the number of
+   parts that I took off.
+9. A move's choice depends only on what I knew before making it, and the move that the hint suggests
+   always scores 0.00.
+10. A review gives away nothing about the empty hole that my own moves haven't shown.
 
 ## Other rules
+- Parts count before time, both for the player and for the mechanic.
+- A rattle gives only the material, and not the part.
+- A hint never puts a part back just to listen, so a move that does can have a negative choice.
 - The outer covers clip on and have no screws, so every job needs at least one part off.
 - Every hole is as likely to be the empty one, whatever the machine looks like.
 - Only a part that lies directly on another can press on it, and that silences it for every motion.
 - Uncovering a part doesn't show its holes. You have to try one, or take the part off.
-- A part that comes off twice counts twice. Hints, notes and looking are free.
+- A part that comes off twice counts twice. Hints, notes, reviews and looking are free.
 - A part can be named by its letter or its name, and case doesn't matter. `remove`, `replace`, `try`,
   `reassemble`, `?` and `exit` work in place of `off`, `on`, `fit`, `close`, `help` and `quit`.
 - `next` starts the job with the following number, even in the middle of one. Nothing is saved.
+- Forecasts and prospects are worked out exactly, and then rounded to hundredths, halves upward. All
+  other figures come from the rounded ones. Zero has no sign.
+- A review has a row for each move, except for putting a part back once the screw is in.
+- A row says `Hinted.` if there was a hint in this job since the previous move, followed or not. A
+  refused move isn't a move, but one that has no row is.
+- A row says `Better:` and the hint for the position before it, if its choice is above zero.
+- A row says `Nothing to learn.` for a motion that would sound the same for every possible hole, or
+  for trying a hole that's already ruled out.
+- A job counts toward the totals once it has a move, even if it's then given up or left by `next`.
+  `So far` is shown when an earlier job counts, and includes this one if it does.
+- Every debrief has the review's summary lines, just before it offers the next job.
+- Reviewing 1,000 moves in a hard job takes under five seconds.
 - The end of the input ends the game with exit code 0. A wrong option exits with 2, and input or
   output that fails with 1.
