@@ -14,8 +14,8 @@ pub fn suggest(evidence: Evidence) -> Move? {
   claim (result is none) == evidence.bench.is_finished()
   claim if result is some(move) { evidence.bench.allows(move) and is_useful(evidence, move) }
 
-  var planner = Planner {}
-  sensible_moves(evidence).min_by(move => planner.cost_after(evidence, move))
+  var planner = Planner.new()
+  planner.best_move(evidence)
 }
 
 // Only the prover runs this. From wherever a player has got to, making each suggested move finishes
@@ -209,7 +209,14 @@ pub fn suspects_under(evidence: Evidence, part: PartId) -> List<HoleId> {
 }
 
 // Remembers the cost to finish from each position, by which parts are off and who the suspects are.
-type Planner { known: Map<(List<Bool>, List<HoleId>), Cost> = Map() }
+// So one planner can answer many questions quickly, as long as they're all about the same machine.
+pub type Planner { known: Map<(List<Bool>, List<HoleId>), Cost> }
+
+pub fn Planner.new() -> Planner { Planner { known: Map() } }
+
+pub fn Planner.best_move(edit self, evidence: Evidence) -> Move? {
+  sensible_moves(evidence).min_by(move => @cost_after(evidence, move))
+}
 
 // Returns the cost of this move and the best ones after it, added up over the suspects.
 fn Planner.cost_after(edit self, evidence: Evidence, move: Move) -> Cost {
@@ -232,7 +239,8 @@ fn Planner.cost_after(edit self, evidence: Evidence, move: Move) -> Cost {
   total
 }
 
-fn Planner.cost_to_fit(edit self, evidence: Evidence) -> Cost {
+// Returns what following the suggestions costs until the screw is in, added up over the suspects.
+pub fn Planner.cost_to_fit(edit self, evidence: Evidence) -> Cost {
   decreases (distance(evidence), 1)
 
   if evidence.bench.is_screw_fitted { return Cost {} }
