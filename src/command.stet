@@ -10,6 +10,7 @@ pub type Command =
   | look
   | notes
   | hint
+  | review
   | give_up
   | next(Difficulty?)
   | help
@@ -45,6 +46,7 @@ fn parse_fixed(phrase: Str) -> Command? {
     "look" => :look
     "notes" => :notes
     "hint" => :hint
+    "review" => :review
     "give up" => :give_up
     "help" | "?" => :help
     "quit" | "exit" => :quit

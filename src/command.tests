@@ -31,7 +31,7 @@ test "the other words for a command" {
 test "a blank line is no command" { expect parse(doorbell(), each("", " \t")) == :nothing }
 
 test "mistakes" {
-  expect parse(doorbell(), each("kick", "tilt a", "é")) fails Mistake.unknown_command
+  expect parse(doorbell(), each("kick", "tilt a", "review now", "é")) fails Mistake.unknown_command
   expect parse(doorbell(), each("off", "off h", "on a b", "off c1")) fails Mistake.unknown_part
   expect parse(
     doorbell(),

@@ -24,6 +24,11 @@ pub spec fn Evidence.is_start_of(self, machine: Machine) -> Bool {
     and @suspects == range_list(0, machine.holes.size)
 }
 
+// Returns whether this move can be made, and could have this outcome.
+pub fn Evidence.could_record(self, move: Move, outcome: Outcome) -> Bool {
+  @bench.refusal(move) is none and @suspects.any(hole => @bench.outcome(move, hole) == outcome)
+}
+
 pub fn Evidence.record(edit self, move: Move, outcome: Outcome) {
   proved require @bench.allows(move)
   proved require any hole in @suspects { @bench.outcome(move, hole) == outcome }

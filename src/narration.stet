@@ -24,10 +24,11 @@ pub fn help() -> Text {
     off A              take off a part that nothing covers (its time is on its box)
     on A               put a part back (the same time again)
     fit E1             try the screw in a hole of an uncovered part ({clock(fitting_seconds)})
-    close              put every part back
+    close              put every part back, once the screw is in
     look               show the diagram and the chart of screws
     notes              show what you've found, and which holes are still possible
     hint               ask the mechanic, who knows only what you know
+    review             see which of your moves were good, and which were lucky
     give up            see the answer, and how the mechanic would have found it
     next               start another job (or: next easy, next medium, next hard)
     help, quit

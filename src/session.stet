@@ -8,6 +8,7 @@ import ./debrief
 import ./factory { Difficulty }
 import ./job { Job, Step, steps_to_close }
 import ./narration
+import ./review { Review }
 
 type Stage = working | job_ended | quit
 
@@ -29,6 +30,8 @@ fn Session.job_sheet(self) -> Text {
   bench = @job.evidence.bench
   "Job {@number} ({@difficulty.name}): a {bench.machine.name}\n\n{narration.overview(bench)}"
 }
+
+fn Session.review(self) -> Review { Review.new(@job.evidence.bench.machine, @job.steps) }
 
 // Returns the reply to a line, which is empty if the line was blank.
 pub fn Session.respond(edit self, line: Str) -> Text {
@@ -52,6 +55,7 @@ pub fn Session.respond(edit self, line: Str) -> Text {
     :look => @job_sheet()
     :notes => narration.notes(@job.evidence, @job.steps)
     :hint => advice.hint(@job.evidence)
+    :review => @review().report(@job.evidence.bench.machine)
     :give_up => @end_job()
     :next(difficulty) => {
       // The job after the last number is the first.

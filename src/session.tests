@@ -34,7 +34,7 @@ test "taking a part off says what that changed" {
 }
 
 test "the score counts a part each time that it comes off, and nothing that's free" {
-  lines = ["off a", "hint", "look", "notes", "help", "off d", "close", "kick", "", "on a"]
+  lines = ["off a", "hint", "look", "notes", "review", "help", "off d", "close", "kick", "", "on a"]
   expect reply(cam_tilt, lines, "off a").ends_with("\n[2 parts taken off, 1:30]")
 }
 
@@ -69,7 +69,10 @@ test "the job ends when the screw is in and the last part is back" {
 test "two jobs say the same until the machine itself tells them apart" {
   var first = after(each(0..6), []), second = after(each(0..6), [])
   for _ in 0..20 {
-    for line in ["look", "notes", "hint"] { expect first.respond(line) == second.respond(line) }
+    for line in ["look", "notes", "hint", "review"] {
+      expect first.respond(line) == second.respond(line)
+    }
+
     (_, some(suggested)) = first.respond("hint").lines()[0].cut(':') else return
     _ = first.respond(suggested)
     _ = second.respond(suggested)
@@ -89,7 +92,7 @@ fn line_for(session: Session, pick: Pick) -> Text {
   moves = every_move(bench.machine)
   match pick {
     :any_line(n) => {
-      lines = ["notes", "hint", "look", "close", "help", "kick"].map(line => "{line}")
+      lines = ["notes", "hint", "review", "look", "close", "help", "kick"].map(line => "{line}")
         + moves.map(move => narration.command_for(bench.machine, move))
       lines[Int(n) % lines.size]
     }
@@ -149,7 +152,7 @@ test "next starts the following job afresh, and keeps the difficulty unless it n
 const vocabulary: List<Text> = [
   "tilt", "rock", "shake", "off a", "off b", "off c", "off d", "off e", "off f", "on a", "on b",
   "on d", "on e", "fit d1", "fit e1", "fit f1", "fit g1", "close", "look", "notes", "hint",
-  "give up", "next", "help",
+  "review", "give up", "next", "help",
 ]
 
 fn fits_terminal(text: Str) -> Bool {

@@ -1,0 +1,102 @@
+// Tells the player's choices from their luck. It goes by the machine and the notes, and is never
+// given the hidden answer.
+import unicode
+import ./bench { Move }
+import ./evidence { Evidence }
+import ./job { Step }
+import ./machine { Machine }
+import ./mechanic { Planner, branches }
+import ./narration
+import ./odds { Parts }
+
+data Row {
+  move: Move,
+  choice: Parts,
+  luck: Parts,
+  forecast: Parts,
+  better: Move?,
+  has_nothing_to_learn: Bool,
+}
+
+pub type Review { par: Parts, rows: List<Row> }
+
+// Goes through a job's steps again, and judges each by what was known before it.
+pub fn Review.new(machine: Machine, steps: [Step]) -> Review {
+  require not machine.holes.is_empty()
+
+  var planner = Planner.new(), evidence = Evidence.new(machine), taken_off = 0
+  par = odds.forecast(edit planner, evidence, taken_off)
+  var rows = List<Row>()
+  for step in steps {
+    Step { move, outcome } = step
+    if not evidence.could_record(move, outcome) {
+      panic("the steps come from a job on this machine")
+    }
+
+    before = copy evidence
+    evidence.record(move, outcome)
+    if move is :put_on(_) and before.bench.is_screw_fitted { continue }
+
+    prospect = odds.prospect(edit planner, before, taken_off, move)
+    choice = prospect - odds.forecast(edit planner, before, taken_off)
+    if move is :take_off(_) { taken_off += 1 }
+    forecast = odds.forecast(edit planner, evidence, taken_off)
+    rows.push(Row {
+      move,
+      choice,
+      luck: forecast - prospect,
+      forecast,
+      better: if choice > 0 { planner.best_move(before) } else { none },
+      has_nothing_to_learn: has_nothing_to_learn(before, move),
+    })
+  }
+
+  Review { par, rows }
+}
+
+fn has_nothing_to_learn(evidence: Evidence, move: Move) -> Bool {
+  match move {
+    :listen(_) => branches(evidence, move).size == 1
+    :fit(hole) => not evidence.suspects.has(hole)
+    :take_off(_) | :put_on(_) => false
+  }
+}
+
+pub fn Review.report(self, machine: Machine) -> Text {
+  var cells: List<List<Text>> = [
+    ["Move", "Choice", "Luck", "Forecast"],
+    ["start", "", "", "{@par}"],
+  ]
+  for row in @rows {
+    command = narration.command_for(machine, row.move)
+    cells.push([
+      command,
+      signed(row.choice),
+      signed(row.luck),
+      "{row.forecast}",
+      remarks(machine, row),
+    ])
+  }
+
+  columns = unicode.format_table(cells, [:left, :right, :right, :right])
+  "Figures are parts taken off, so less is better.\n{columns}{@summary()}"
+}
+
+fn remarks(machine: Machine, row: Row) -> Text {
+  var said = List<Text>()
+  if row.better is some(move) { said.push("Better: {narration.command_for(machine, move)}.") }
+  if row.has_nothing_to_learn { said.push("Nothing to learn.") }
+  said.join(" ")
+}
+
+fn Review.summary(self) -> Text {
+  choices = @rows.sum(row => row.choice)
+  luck = @rows.sum(row => row.luck)
+  "This job: par {@par}, choices {signed(choices)}, luck {signed(luck)}, 0 hinted."
+}
+
+fn signed(figure: Parts) -> Text {
+  if figure > 0 { "+{figure}" } else { "{figure}" }
+}
+
+expect signed(0.14) == "+0.14" and signed(-0.03) == "-0.03" and signed(0) == "0.00"

@@ -1,0 +1,132 @@
+import ./factory { Difficulty }
+import ./session { Session }
+
+fn replies(number: Int, difficulty: Difficulty, lines: [Str]) -> List<Text> {
+  var session = Session.new(number, difficulty)
+  lines.map(line => session.respond(line))
+}
+
+fn review_after(number: Int, difficulty: Difficulty, lines: [Str]) -> Text {
+  var session = Session.new(number, difficulty)
+  for line in lines { _ = session.respond(line) }
+  session.respond("review")
+}
+
+test "a poor bet that comes off" {
+  lines = ["off B", "rock", "fit E1", "close"]
+  expect review_after(5, :easy, lines) == """
+    Figures are parts taken off, so less is better.
+    Move    Choice   Luck  Forecast
+    start                      1.57
+    off B    +0.14   0.00      1.71  Better: rock.
+    rock      0.00  -0.71      1.00
+    fit E1    0.00   0.00      1.00
+    This job: par 1.57, choices +0.14, luck -0.71, 0 hinted.
+    """
+}
+
+test "before any move there is just par, whose half is rounded up" {
+  expect replies(94, :easy, ["REVIEW"])[0] == """
+    Figures are parts taken off, so less is better.
+    Move   Choice  Luck  Forecast
+    start                    1.63
+    This job: par 1.63, choices 0.00, luck 0.00, 0 hinted.
+    """
+}
+
+test "the mechanic's own moves score nothing, and closing up has no rows" {
+  lines = [
+    "off A", "tilt", "shake", "off B", "tilt", "rock", "off C", "tilt", "fit G2", "on C", "close",
+  ]
+  expect review_after(8, :easy, lines) == """
+    Figures are parts taken off, so less is better.
+    Move    Choice   Luck  Forecast
+    start                      2.14
+    off A     0.00   0.00      2.14
+    tilt      0.00  +0.19      2.33
+    shake     0.00  +0.27      2.60
+    off B     0.00   0.00      2.60
+    tilt      0.00  +0.07      2.67
+    rock      0.00  +0.33      3.00
+    off C     0.00   0.00      3.00
+    tilt      0.00   0.00      3.00
+    fit G2    0.00   0.00      3.00
+    This job: par 2.14, choices 0.00, luck +0.86, 0 hinted.
+    """
+}
+
+test "other moves after the screw is in still have rows" {
+  lines = [
+    "off A", "off B", "off E", "on E", "fit E2", "tilt", "off C", "hint", "on C", "rock", "close",
+  ]
+  expect review_after(7, :easy, lines) == """
+    Figures are parts taken off, so less is better.
+    Move    Choice   Luck  Forecast
+    start                      1.83
+    off A     0.00   0.00      1.83
+    off B    +0.34   0.00      2.17  Better: rock.
+    off E    +1.00  -0.17      3.00  Better: rock.
+    on E      0.00   0.00      3.00
+    fit E2    0.00   0.00      3.00
+    tilt      0.00   0.00      3.00  Nothing to learn.
+    off C    +1.00   0.00      4.00  Better: on B.
+    rock      0.00   0.00      4.00  Nothing to learn.
+    This job: par 1.83, choices +2.34, luck -0.17, 0 hinted.
+    """
+}
+
+test "putting a part back to listen can beat the hint" {
+  lines = ["off B", "rock", "on B"]
+  expect review_after(812, :medium, lines) == """
+    Figures are parts taken off, so less is better.
+    Move   Choice   Luck  Forecast
+    start                     3.08
+    off B   +0.67   0.00      3.75  Better: tilt.
+    rock     0.00  -0.75      3.00
+    on B    -0.33   0.00      2.67
+    This job: par 3.08, choices +0.34, luck -0.75, 0 hinted.
+    """
+}
+
+test "a hard job" {
+  lines = [
+    "off A", "shake", "rock", "off B", "rock", "off F", "tilt", "shake", "off E", "off I", "tilt",
+    "rock", "shake", "off C", "off D", "off H", "tilt", "shake", "off K", "tilt", "fit O2", "close",
+  ]
+  expect review_after(2, :hard, lines) == """
+    Figures are parts taken off, so less is better.
+    Move    Choice   Luck  Forecast
+    start                      5.69
+    off A    +0.06   0.00      5.75  Better: rock.
+    shake     0.00  +0.58      6.33
+    rock      0.00  +0.31      6.64
+    off B     0.00   0.00      6.64
+    rock      0.00  +0.36      7.00
+    off F     0.00   0.00      7.00
+    tilt      0.00  +0.22      7.22
+    shake     0.00  +0.28      7.50
+    off E     0.00   0.00      7.50
+    off I     0.00   0.00      7.50
+    tilt      0.00  +0.33      7.83
+    rock      0.00  -0.03      7.80
+    shake     0.00  +0.70      8.50
+    off C     0.00   0.00      8.50
+    off D     0.00   0.00      8.50
+    off H     0.00   0.00      8.50
+    tilt      0.00  +0.17      8.67
+    shake     0.00  +0.33      9.00
+    off K     0.00   0.00      9.00
+    tilt      0.00   0.00      9.00
+    fit O2    0.00   0.00      9.00
+    This job: par 5.69, choices +0.06, luck +3.25, 0 hinted.
+    """
+}
+
+test "the help lists review" {
+  help = replies(94, :easy, ["help"])[0]
+  expect help.contains("close              put every part back, once the screw is in\n")
+  expect help.contains("""
+    hint               ask the mechanic, who knows only what you know
+    review             see which of your moves were good, and which were lucky
+    """)
+}
