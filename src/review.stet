@@ -14,20 +14,22 @@ data Row {
   choice: Parts,
   luck: Parts,
   forecast: Parts,
+  is_hinted: Bool,
   better: Move?,
   has_nothing_to_learn: Bool,
 }
 
 pub type Review { par: Parts, rows: List<Row> }
 
-// Goes through a job's steps again, and judges each by what was known before it.
-pub fn Review.new(machine: Machine, steps: [Step]) -> Review {
+// Goes through a job's steps again, and judges each by what was known before it. `hinted` has the
+// positions of the steps that came after a hint.
+pub fn Review.new(machine: Machine, steps: [Step], hinted: Set<Size>) -> Review {
   require not machine.holes.is_empty()
 
   var planner = Planner.new(), evidence = Evidence.new(machine), taken_off = 0
   par = odds.forecast(edit planner, evidence, taken_off)
   var rows = List<Row>()
-  for step in steps {
+  for at, step in steps {
     Step { move, outcome } = step
     if not evidence.could_record(move, outcome) {
       panic("the steps come from a job on this machine")
@@ -46,6 +48,7 @@ pub fn Review.new(machine: Machine, steps: [Step]) -> Review {
       choice,
       luck: forecast - prospect,
       forecast,
+      is_hinted: hinted.has(at),
       better: if choice > 0 { planner.best_move(before) } else { none },
       has_nothing_to_learn: has_nothing_to_learn(before, move),
     })
@@ -84,6 +87,7 @@ pub fn Review.report(self, machine: Machine) -> Text {
 
 fn remarks(machine: Machine, row: Row) -> Text {
   var said = List<Text>()
+  if row.is_hinted { said.push("Hinted.") }
   if row.better is some(move) { said.push("Better: {narration.command_for(machine, move)}.") }
   if row.has_nothing_to_learn { said.push("Nothing to learn.") }
   said.join(" ")
@@ -92,7 +96,8 @@ fn remarks(machine: Machine, row: Row) -> Text {
 fn Review.summary(self) -> Text {
   choices = @rows.sum(row => row.choice)
   luck = @rows.sum(row => row.luck)
-  "This job: par {@par}, choices {signed(choices)}, luck {signed(luck)}, 0 hinted."
+  hinted = @rows.count(row => row.is_hinted)
+  "This job: par {@par}, choices {signed(choices)}, luck {signed(luck)}, {hinted} hinted."
 }
 
 fn signed(figure: Parts) -> Text {

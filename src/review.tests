@@ -130,3 +130,24 @@ test "the help lists review" {
     review             see which of your moves were good, and which were lucky
     """)
 }
+
+test "a hint marks the next move, whether or not it's followed, and a refused move isn't one" {
+  lines = ["hint", "hint", "off D", "notes", "off C", "hint", "shake", "shake", "fit G1", "on C"]
+  expect review_after(7, :easy, lines) == """
+    Figures are parts taken off, so less is better.
+    Move    Choice   Luck  Forecast
+    start                      1.83
+    off C    +0.50   0.00      2.33  Hinted. Better: off A.
+    shake     0.00  +0.27      2.60  Hinted.
+    shake     0.00   0.00      2.60  Nothing to learn.
+    fit G1    0.00   0.00      2.60  Nothing to learn.
+    on C      0.00   0.00      2.60
+    This job: par 1.83, choices +0.50, luck +0.27, 2 hinted.
+    """
+  expect review_after(7, :easy, lines + ["give up", "hint"]) == review_after(7, :easy, lines)
+}
+
+test "a hint with no move after it, or in another job, isn't counted" {
+  expect review_after(5, :easy, ["rock", "hint"]) == review_after(5, :easy, ["rock"])
+  expect review_after(4, :easy, ["hint", "next", "rock"]) == review_after(5, :easy, ["rock"])
+}

@@ -14,7 +14,13 @@ type Stage = working | job_ended | quit
 
 const what_next = "Type next for another job, or quit."
 
-pub type Session { number: Int, difficulty: Difficulty, job: Job, stage: Stage = :working }
+pub type Session {
+  number: Int,
+  difficulty: Difficulty,
+  job: Job,
+  stage: Stage = :working,
+  hinted: Set<Size> = Set(),  // This has how many steps the job had when each hint was given.
+}
 
 pub fn Session.new(number: Int, difficulty: Difficulty) -> Session {
   Session { number, difficulty, job: factory.new_job(number, difficulty) }
@@ -31,7 +37,7 @@ fn Session.job_sheet(self) -> Text {
   "Job {@number} ({@difficulty.name}): a {bench.machine.name}\n\n{narration.overview(bench)}"
 }
 
-fn Session.review(self) -> Review { Review.new(@job.evidence.bench.machine, @job.steps) }
+fn Session.review(self) -> Review { Review.new(@job.evidence.bench.machine, @job.steps, @hinted) }
 
 // Returns the reply to a line, which is empty if the line was blank.
 pub fn Session.respond(edit self, line: Str) -> Text {
@@ -54,7 +60,10 @@ pub fn Session.respond(edit self, line: Str) -> Text {
     :close => @close()
     :look => @job_sheet()
     :notes => narration.notes(@job.evidence, @job.steps)
-    :hint => advice.hint(@job.evidence)
+    :hint => {
+      @hinted.add(@job.steps.size)
+      advice.hint(@job.evidence)
+    }
     :review => @review().report(@job.evidence.bench.machine)
     :give_up => @end_job()
     :next(difficulty) => {
