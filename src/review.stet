@@ -65,7 +65,7 @@ fn has_nothing_to_learn(evidence: Evidence, move: Move) -> Bool {
   }
 }
 
-pub fn Review.report(self, machine: Machine) -> Text {
+pub fn Review.report(self, machine: Machine, earlier: Totals) -> Text {
   var cells: List<List<Text>> = [
     ["Move", "Choice", "Luck", "Forecast"],
     ["start", "", "", "{@par}"],
@@ -82,7 +82,7 @@ pub fn Review.report(self, machine: Machine) -> Text {
   }
 
   columns = unicode.format_table(cells, [:left, :right, :right, :right])
-  "Figures are parts taken off, so less is better.\n{columns}{@summary()}"
+  "Figures are parts taken off, so less is better.\n{columns}{@summary(earlier)}"
 }
 
 fn remarks(machine: Machine, row: Row) -> Text {
@@ -93,11 +93,47 @@ fn remarks(machine: Machine, row: Row) -> Text {
   said.join(" ")
 }
 
-fn Review.summary(self) -> Text {
-  choices = @rows.sum(row => row.choice)
-  luck = @rows.sum(row => row.luck)
-  hinted = @rows.count(row => row.is_hinted)
-  "This job: par {@par}, choices {signed(choices)}, luck {signed(luck)}, {hinted} hinted."
+// The sums over some jobs.
+pub data Totals {
+  jobs: Int = 0,
+  par: Parts = 0,
+  choices: Parts = 0,
+  luck: Parts = 0,
+  hinted: Int = 0,
+}
+
+pub fn Totals.plus(self, other: Totals) -> Totals {
+  Totals {
+    jobs: @jobs + other.jobs,
+    par: @par + other.par,
+    choices: @choices + other.choices,
+    luck: @luck + other.luck,
+    hinted: @hinted + other.hinted,
+  }
+}
+
+pub fn Review.totals(self) -> Totals {
+  Totals {
+    jobs: 1,
+    par: @par,
+    choices: @rows.sum(row => row.choice),
+    luck: @rows.sum(row => row.luck),
+    hinted: @rows.count(row => row.is_hinted),
+  }
+}
+
+pub fn Review.summary(self, earlier: Totals) -> Text {
+  this_job = "This job: {figures(@totals())}"
+  if earlier.jobs == 0 { return this_job }
+
+  // A job's first move always has a row.
+  so_far = if @rows.is_empty() { earlier } else { earlier.plus(@totals()) }
+  "{this_job}\nSo far, {so_far.jobs.with_noun("job", "jobs")}: {figures(so_far)}"
+}
+
+fn figures(totals: Totals) -> Text {
+  Totals { par, choices, luck, hinted, .. } = totals
+  "par {par}, choices {signed(choices)}, luck {signed(luck)}, {hinted} hinted."
 }
 
 fn signed(figure: Parts) -> Text {

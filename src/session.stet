@@ -8,7 +8,7 @@ import ./debrief
 import ./factory { Difficulty }
 import ./job { Job, Step, steps_to_close }
 import ./narration
-import ./review { Review }
+import ./review { Review, Totals }
 
 type Stage = working | job_ended | quit
 
@@ -19,7 +19,8 @@ pub type Session {
   difficulty: Difficulty,
   job: Job,
   stage: Stage = :working,
-  hinted: Set<Size> = Set(),  // This has how many steps the job had when each hint was given.
+  hinted: Set<Size> = Set(),    // This has how many steps the job had when each hint was given.
+  earlier: Totals = Totals {},  // This sums the jobs before this one that had a move.
 }
 
 pub fn Session.new(number: Int, difficulty: Difficulty) -> Session {
@@ -64,11 +65,13 @@ pub fn Session.respond(edit self, line: Str) -> Text {
       @hinted.add(@job.steps.size)
       advice.hint(@job.evidence)
     }
-    :review => @review().report(@job.evidence.bench.machine)
+    :review => @review().report(@job.evidence.bench.machine, @earlier)
     :give_up => @end_job()
     :next(difficulty) => {
+      earlier = if @job.steps.is_empty() { @earlier } else { @earlier.plus(@review().totals()) }
+
       // The job after the last number is the first.
-      self = Session.new(@number +% 1, difficulty else @difficulty)
+      self = Session { ..Session.new(@number +% 1, difficulty else @difficulty), earlier }
       @job_sheet()
     }
     :help => narration.help()

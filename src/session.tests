@@ -143,7 +143,9 @@ test "giving up shows the answer, and the job can't be played after that" {
 }
 
 test "next starts the following job afresh, and keeps the difficulty unless it names one" {
-  expect after(cam_tilt, ["off a", "give up", "next"]) == Session.new(2, :easy)
+  earlier = after(cam_tilt, ["hint", "off a"]).review().totals()
+  expect after(cam_tilt, ["hint", "off a", "give up", "next"])
+    == Session { ..Session.new(2, :easy), earlier }
   expect after(cam_tilt, ["next hard", "next"]) == Session.new(3, :hard)
   var last = Session.new(Int.max_value(), :easy)
   expect last.respond("next").starts_with("Job {Int.min_value()} (easy)")
