@@ -176,3 +176,29 @@ test "a finished job counts once, and one with only refused moves doesn't" {
   expect review_after(5, :easy, lines)
     .ends_with("\nSo far, 1 job: par 1.57, choices +0.14, luck -0.71, 0 hinted.")
 }
+
+test "a finished job's debrief has the summary" {
+  debrief = replies(5, :easy, ["off B", "rock", "fit E1", each("close", "on B")])[3]
+  expect debrief.ends_with("""
+    You beat the mechanic by 1 part. Your hunch paid off!
+
+    This job: par 1.57, choices +0.14, luck -0.71, 0 hinted.
+    Type review to see each move.
+
+    Type next for another job, or quit.
+    """)
+}
+
+test "giving up shows the summary too, with the totals" {
+  two_jobs = ["hint", "rock", "off C", "give up", "next", "hint", "next"]
+  lines = two_jobs[..] + ["off C", "hint", "next medium", "tilt", "give up"]
+  expect replies(5, :easy, lines)[lines.size - 1].ends_with("""
+    Knowing the answer          2  6:20
+
+    This job: par 3.33, choices 0.00, luck +0.22, 0 hinted.
+    So far, 3 jobs: par 6.73, choices +0.50, luck +0.32, 1 hinted.
+    Type review to see each move.
+
+    Type next for another job, or quit.
+    """)
+}

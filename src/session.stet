@@ -141,5 +141,12 @@ fn Session.progress(edit self) -> Text {
 
 fn Session.end_job(edit self) -> Text {
   @stage = :job_ended
-  "{debrief.report(@job)}\n\n{what_next}"
+  """
+    {debrief.report(@job)}
+
+    {@review().summary(@earlier)}
+    Type review to see each move.
+
+    {what_next}
+    """
 }
