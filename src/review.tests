@@ -1,4 +1,7 @@
 import ./factory { Difficulty }
+import ./job { Job }
+import ./mechanic
+import ./samples { every_move }
 import ./session { Session }
 
 fn replies(number: Int, difficulty: Difficulty, lines: [Str]) -> List<Text> {
@@ -201,4 +204,76 @@ test "giving up shows the summary too, with the totals" {
 
     Type next for another job, or quit.
     """)
+}
+
+type Picks = List<u8> where it.size <= 16
+
+// Makes allowed moves, and stops early if they finish the job.
+fn wander(edit job: Job, picks: [u8]) {
+  for pick in picks {
+    bench = job.evidence.bench
+    if bench.is_finished() { return }
+    allowed = every_move(bench.machine).filter(move => bench.refusal(move) is none)
+    _ = job.play(allowed[Int(pick) % allowed.size])
+  }
+}
+
+fn review_of(job: Job) -> Review { Review.new(job.evidence.bench.machine, job.steps, Set()) }
+
+test "from any mess the hints score nothing, and the figures add up to the parts taken off" (
+  number: Int,
+  difficulty: Difficulty,
+  picks: Picks,
+) {
+  set_time_limit(120s)
+  var job = factory.new_job(number, difficulty)
+  wander(edit job, picks)
+  own_rows = review_of(job).rows
+  mechanic.follow_suggestions(edit job)
+
+  review = review_of(job)
+  expect review.rows[..own_rows.size] == own_rows
+  expect review.rows[own_rows.size..].all(row => row.choice == 0 and not row.has_nothing_to_learn)
+  totals = review.totals()
+  expect totals.par + totals.choices + totals.luck == Parts(job.cost().parts)
+}
+
+test "a better move is the hint that was on offer" (
+  number: Int,
+  difficulty: Difficulty,
+  picks: Picks,
+) {
+  set_time_limit(120s)
+  var job = factory.new_job(number, difficulty), replay = job.restarted()
+  wander(edit job, picks)
+  for row in review_of(job).rows {
+    // Skip the steps that have no row.
+    while job.steps[replay.steps.size].move != row.move {
+      _ = replay.play(job.steps[replay.steps.size].move)
+    }
+
+    expect row.better == if row.choice > 0 { mechanic.suggest(replay.evidence) } else { none }
+    _ = replay.play(row.move)
+  }
+}
+
+test "a move's choice is the same however it turns out" (number: Int, picks: Picks) {
+  set_time_limit(120s)
+  var job = factory.new_job(number, :medium)
+  wander(edit job, picks)
+  if job.steps.is_empty() { return }
+
+  var choices = Set<Parts?>()
+  for hole in job.evidence.bench.machine.hole_ids() {
+    var twin = Job.new(job.evidence.bench.machine, hole)
+    for step in job.steps[..job.steps.size - 1] {
+      _ = twin.play(step.move) catch _ { break }
+    }
+
+    if twin.steps != job.steps[..job.steps.size - 1] { continue }
+    _ = twin.play(job.steps[job.steps.size - 1].move)
+    choices.add(review_of(twin).rows.last()?.choice)
+  }
+
+  expect choices.size == 1
 }
