@@ -9,6 +9,8 @@ pub spec fn look_the_same(one: Session, other: Session) -> Bool {
     and one.stage == other.stage
     and identical(one.job.evidence, other.job.evidence)
     and one.job.steps == other.job.steps
+    and identical(one.hinted, other.hinted)
+    and one.earlier == other.earlier
 }
 
 // A job's number is only a label. What follows it on the sheet is the same for two such sessions.
@@ -26,6 +28,7 @@ pub proof fn openings_match(one: Session, other: Session) {
   spec machine = one.job.evidence.bench.machine
 
   require one.difficulty == other.difficulty and one.stage == other.stage
+  require identical(one.hinted, other.hinted) and one.earlier == other.earlier
   require one.job.evidence.is_start_of(machine) and one.job.steps.is_empty()
   require other.job.evidence.is_start_of(machine) and other.job.steps.is_empty()
 

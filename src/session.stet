@@ -83,7 +83,8 @@ pub fn Session.respond(edit self, line: Str) -> Text {
   }
 }
 
-// Says what a command does to the session. One that's refused, or only asks, changes nothing.
+// Says what a command does to the session. One that's refused, or only asks, changes nothing,
+// except that a hint is remembered.
 pub spec fn Session.obeys(self, before: Session, typed: Command) -> Bool {
   bench = before.job.evidence.bench
   is_working = before.stage is :working
@@ -99,10 +100,16 @@ pub spec fn Session.obeys(self, before: Session, typed: Command) -> Bool {
     :close if is_working and bench.is_screw_fitted => @continues(before)
       and @job.evidence.bench.is_finished()
       and @job.steps == before.job.steps + steps_to_close(bench, 0)
+    :hint if is_working => identical(self, Session { ..before, hinted: @hinted })
+      and every at: Size {
+        @hinted.has(at) == (before.hinted.has(at) or at == before.job.steps.size)
+      }
     :give_up if is_working => identical(self, Session { ..before, stage: :job_ended })
     :next(_) => @stage is :working
       and @job.steps.is_empty()
       and @job.evidence.is_start_of(@job.evidence.bench.machine)
+      and @hinted.is_empty()
+      and @earlier.jobs == before.earlier.jobs + Int(not before.job.steps.is_empty())
     :quit => identical(self, Session { ..before, stage: :quit })
     else => identical(self, before)
   }
@@ -114,6 +121,8 @@ spec fn Session.continues(self, before: Session) -> Bool {
     and @difficulty == before.difficulty
     and @job.evidence.bench.machine == before.job.evidence.bench.machine
     and @job.answer() == before.job.answer()
+    and identical(@hinted, before.hinted)
+    and @earlier == before.earlier
     and if @job.evidence.bench.is_finished() { @stage is :job_ended } else { @stage is :working }
 }
 
