@@ -1,9 +1,11 @@
 // The careful mechanic, who chooses a move from the evidence alone. Every suspect is as likely as
 // the others, so the best move is the one with the least cost, added up over all of them.
+part outlook
+
 import ./bench { Bench, Move, Outcome }
 import ./evidence { Evidence }
 import ./job { Cost, Job, cost_of }
-import ./machine { HoleId, Motion, PartId }
+import ./machine { HoleId, Machine, Motion, PartId }
 import ./progress { distance, is_useful, tells_suspects_apart, useful_move_gets_closer }
 
 // Returns the next move, or none if the job is done.
@@ -13,6 +15,7 @@ pub fn suggest(evidence: Evidence) -> Move? {
   claim never panics except [Cost.plus, Cost.times, "deep recursion"]
   claim (result is none) == evidence.bench.is_finished()
   claim if result is some(move) { evidence.bench.allows(move) and is_useful(evidence, move) }
+  claim if result is some(move) { removals_with(evidence, move) == removals_left(evidence) }
 
   var planner = Planner.new()
   planner.best_move(evidence)
@@ -79,6 +82,32 @@ spec fn are_branches_of(found: [Branch], bench: Bench, move: Move, holes: [HoleI
     and every later in 0..found.size {
       every earlier in 0..later { found[earlier].outcome != found[later].outcome }
     }
+}
+
+// Returns what would be known after a move, for each thing that it might reveal.
+pub fn positions_after(evidence: Evidence, move: Move) -> List<Evidence> {
+  proved require evidence.bench.allows(move)
+  claim every next in result { next.bench.machine == evidence.bench.machine }
+  claim if evidence.bench.is_screw_fitted {
+    every next in result { next.bench.is_screw_fitted }
+  }
+
+  claim if is_useful(evidence, move) {
+    every next in result { distance(next) < distance(evidence) }
+  }
+
+  var positions = List<Evidence>()
+  for branch in branches(evidence, move) {
+    var next = evidence
+    next.record(move, branch.outcome)
+    prove if is_useful(evidence, move) { distance(next) < distance(evidence) } by {
+      useful_move_gets_closer(evidence, move, branch.outcome, next)
+    }
+
+    positions.push(next)
+  }
+
+  positions
 }
 
 // Returns the moves that are worth weighing. Each gets closer to the end, so a search can't loop.
@@ -215,13 +244,25 @@ pub type Planner { known: Map<(List<Bool>, List<HoleId>), Cost> }
 pub fn Planner.new() -> Planner { Planner { known: Map() } }
 
 pub fn Planner.best_move(edit self, evidence: Evidence) -> Move? {
-  sensible_moves(evidence).min_by(move => @cost_after(evidence, move))
+  proved require @suits(evidence.bench.machine)
+  claim @suits(evidence.bench.machine)
+  claim (result is none) == evidence.bench.is_finished()
+  claim if result is some(move) { evidence.bench.allows(move) and is_useful(evidence, move) }
+  claim if result is some(move) { removals_with(evidence, move) == removals_left(evidence) }
+
+  moves = sensible_moves(evidence)
+  proof least_is_least(evidence, moves)
+  costs = moves.map(move => @cost_after(evidence, move))
+  moves[try costs.find_min_by(cost => cost)]
 }
 
 // Returns the cost of this move and the best ones after it, added up over the suspects.
 fn Planner.cost_after(edit self, evidence: Evidence, move: Move) -> Cost {
   proved require evidence.bench.allows(move) and is_useful(evidence, move)
+  proved require @suits(evidence.bench.machine)
   decreases (distance(evidence), 0)
+  claim @suits(evidence.bench.machine)
+  claim result.parts == removals_with(evidence, move)
 
   var each_suspect = cost_of(evidence.bench.machine, move)
   if move is :take_off(part) {
@@ -229,10 +270,12 @@ fn Planner.cost_after(edit self, evidence: Evidence, move: Move) -> Cost {
   }
 
   var total = each_suspect.times(evidence.suspects.size)
-  for branch in branches(evidence, move) {
-    var next = evidence
-    next.record(move, branch.outcome)
-    proof useful_move_gets_closer(evidence, move, branch.outcome, next)
+  positions = positions_after(evidence, move)
+  for at, next in positions {
+    invariant @suits(evidence.bench.machine)
+    invariant total.parts
+      == own_removals(evidence, move) + positions[..at].sum(done => removals_left(done))
+
     total = total.plus(@cost_to_fit(next))
   }
 
@@ -241,13 +284,18 @@ fn Planner.cost_after(edit self, evidence: Evidence, move: Move) -> Cost {
 
 // Returns what following the suggestions costs until the screw is in, added up over the suspects.
 pub fn Planner.cost_to_fit(edit self, evidence: Evidence) -> Cost {
+  proved require @suits(evidence.bench.machine)
   decreases (distance(evidence), 1)
+  claim @suits(evidence.bench.machine)
+  claim result.parts == removals_left(evidence)
 
   if evidence.bench.is_screw_fitted { return Cost {} }
   position = (evidence.bench.is_off, evidence.suspects)
   if @known.get(position) is some(cost) { return cost }
 
-  cost = sensible_moves(evidence).map(move => @cost_after(evidence, move)).min()
+  moves = sensible_moves(evidence)
+  proof least_is_least(evidence, moves)
+  cost = moves.map(move => @cost_after(evidence, move)).min()
     else panic("there's always a way to get closer to a suspect")
   @known[position] = cost
   cost

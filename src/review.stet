@@ -7,7 +7,7 @@ import ./job { Step }
 import ./machine { Machine }
 import ./mechanic { Planner, branches }
 import ./narration
-import ./odds { Parts }
+import ./odds { Parts, choice_of, forecast_of }
 
 data Row {
   move: Move,
@@ -25,11 +25,24 @@ pub type Review { par: Parts, rows: List<Row> }
 // positions of the steps that came after a hint.
 pub fn Review.new(machine: Machine, steps: [Step], hinted: Set<Size>) -> Review {
   require not machine.holes.is_empty()
+  claim result.adds_up()
+
+  // Once the screw is in, nothing is left to chance.
+  claim if steps.any(step => step.outcome is :screw_fitted) {
+    result.last_forecast().units == 100 * steps.count(step => step.move is :take_off(_))
+  }
 
   var planner = Planner.new(), evidence = Evidence.new(machine), taken_off = 0
   par = odds.forecast(edit planner, evidence, taken_off)
   var rows = List<Row>()
   for at, step in steps {
+    invariant planner.suits(machine) and evidence.bench.machine == machine
+    invariant taken_off == steps[..at].count(done => done.move is :take_off(_))
+    invariant evidence.bench.is_screw_fitted
+      == steps[..at].any(done => done.outcome is :screw_fitted)
+    invariant Review { par, rows }.adds_up()
+    invariant Review { par, rows }.last_forecast().units == forecast_of(evidence, taken_off)
+
     Step { move, outcome } = step
     if not evidence.could_record(move, outcome) {
       panic("the steps come from a job on this machine")
@@ -39,22 +52,52 @@ pub fn Review.new(machine: Machine, steps: [Step], hinted: Set<Size>) -> Review 
     evidence.record(move, outcome)
     if move is :put_on(_) and before.bench.is_screw_fitted { continue }
 
-    prospect = odds.prospect(edit planner, before, taken_off, move)
-    choice = prospect - odds.forecast(edit planner, before, taken_off)
+    rows.push(judge(edit planner, before, taken_off, move, evidence, hinted.has(at)))
     if move is :take_off(_) { taken_off += 1 }
-    forecast = odds.forecast(edit planner, evidence, taken_off)
-    rows.push(Row {
-      move,
-      choice,
-      luck: forecast - prospect,
-      forecast,
-      is_hinted: hinted.has(at),
-      better: if choice > 0 { planner.best_move(before) } else { none },
-      has_nothing_to_learn: has_nothing_to_learn(before, move),
-    })
   }
 
   Review { par, rows }
+}
+
+// Returns the row for a move. `taken_off` counts the removals before it.
+fn judge(
+  edit planner: Planner,
+  before: Evidence,
+  taken_off: Int,
+  move: Move,
+  after: Evidence,
+  is_hinted: Bool,
+) -> Row {
+  proved require before.bench.allows(move) and after.bench.machine == before.bench.machine
+  proved require planner.suits(before.bench.machine)
+  claim planner.suits(before.bench.machine)
+
+  // The choice doesn't depend on how the move turned out, or on what the planner has been asked.
+  claim result.choice.units == choice_of(before, move)
+  claim result.forecast.units == forecast_of(after, taken_off + Int(move is :take_off(_)))
+  claim result.forecast.units
+    == forecast_of(before, taken_off) + result.choice.units + result.luck.units
+
+  prospect = odds.prospect(edit planner, before, taken_off, move)
+  choice = prospect - odds.forecast(edit planner, before, taken_off)
+  forecast = odds.forecast(edit planner, after, taken_off + Int(move is :take_off(_)))
+  Row {
+    move,
+    choice,
+    luck: forecast - prospect,
+    forecast,
+    is_hinted,
+    better: if choice > 0 { planner.best_move(before) } else { none },
+    has_nothing_to_learn: has_nothing_to_learn(before, move),
+  }
+}
+
+pub spec fn Review.last_forecast(self) -> Parts { @rows.last()?.forecast else @par }
+
+// Says that par plus choices plus luck is exactly the last forecast.
+pub spec fn Review.adds_up(self) -> Bool {
+  @par.units + @rows.sum(row => row.choice.units) + @rows.sum(row => row.luck.units)
+    == @last_forecast().units
 }
 
 fn has_nothing_to_learn(evidence: Evidence, move: Move) -> Bool {
@@ -113,6 +156,10 @@ pub fn Totals.plus(self, other: Totals) -> Totals {
 }
 
 pub fn Review.totals(self) -> Totals {
+  claim if @adds_up() {
+    result.par.units + result.choices.units + result.luck.units == @last_forecast().units
+  }
+
   Totals {
     jobs: 1,
     par: @par,
