@@ -272,7 +272,6 @@ fn Planner.cost_after(edit self, evidence: Evidence, move: Move) -> Cost {
   var total = each_suspect.times(evidence.suspects.size)
   positions = positions_after(evidence, move)
   for at, next in positions {
-    invariant @suits(evidence.bench.machine)
     invariant total.parts
       == own_removals(evidence, move) + positions[..at].sum(done => removals_left(done))
 

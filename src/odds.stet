@@ -27,8 +27,6 @@ pub fn prospect(edit planner: Planner, evidence: Evidence, taken_off: Int, move:
   spec own = total
   positions = positions_after(evidence, move)
   for at, next in positions {
-    invariant planner.suits(evidence.bench.machine)
-    invariant total >= 0
     invariant total == own + positions[..at].sum(done => removals_left(done))
 
     total += planner.cost_to_fit(next).parts

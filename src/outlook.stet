@@ -43,23 +43,13 @@ spec fn total_left(from: Evidence, positions: [Evidence]) -> Int {
     + if distance(next) < distance(from) { removals_left(next) } else { 0 }
 }
 
-proof fn total_is_sum(from: Evidence, positions: [Evidence]) {
-  require every next in positions { distance(next) < distance(from) }
-  claim total_left(from, positions) == positions.sum(next => removals_left(next))
-
-  if not positions.is_empty() { total_is_sum(from, positions[..positions.size - 1]) }
-}
-
 proof fn least_is_least(evidence: Evidence, moves: [Move]) {
   require every move in moves { is_useful(evidence, move) }
   claim every move in moves { least_with(evidence, moves) <= removals_with(evidence, move) }
   claim moves.is_empty()
     or any move in moves { least_with(evidence, moves) == removals_with(evidence, move) }
 
-  if moves.last() is some(move) {
-    total_is_sum(evidence, outcomes(evidence, move))
-    least_is_least(evidence, moves[..moves.size - 1])
-  }
+  if moves.last() is some(move) { least_is_least(evidence, moves[..moves.size - 1]) }
 }
 
 spec fn outcomes(evidence: Evidence, move: Move) -> [Evidence] {
