@@ -40,3 +40,15 @@ pub fn Evidence.record(edit self, move: Move, outcome: Outcome) {
   @suspects = @suspects.filter(hole => @bench.outcome(move, hole) == outcome)
   @bench.apply(move, outcome)
 }
+
+// Returns what would be known if a move had this outcome.
+pub fn Evidence.after(self, move: Move, outcome: Outcome) -> Evidence {
+  proved require @bench.allows(move)
+  proved require any hole in @suspects { @bench.outcome(move, hole) == outcome }
+  claim result.suspects == @suspects.filter(hole => @bench.outcome(move, hole) == outcome)
+  claim result.bench.is_after(@bench, move, outcome)
+
+  var next = self
+  next.record(move, outcome)
+  next
+}

@@ -84,32 +84,6 @@ spec fn are_branches_of(found: [Branch], bench: Bench, move: Move, holes: [HoleI
     }
 }
 
-// Returns what would be known after a move, for each thing that it might reveal.
-pub fn positions_after(evidence: Evidence, move: Move) -> List<Evidence> {
-  proved require evidence.bench.allows(move)
-  claim every next in result { next.bench.machine == evidence.bench.machine }
-  claim if evidence.bench.is_screw_fitted {
-    every next in result { next.bench.is_screw_fitted }
-  }
-
-  claim if is_useful(evidence, move) {
-    every next in result { distance(next) < distance(evidence) }
-  }
-
-  var positions = List<Evidence>()
-  for branch in branches(evidence, move) {
-    var next = evidence
-    next.record(move, branch.outcome)
-    prove if is_useful(evidence, move) { distance(next) < distance(evidence) } by {
-      useful_move_gets_closer(evidence, move, branch.outcome, next)
-    }
-
-    positions.push(next)
-  }
-
-  positions
-}
-
 // Returns the moves that are worth weighing. Each gets closer to the end, so a search can't loop.
 fn sensible_moves(evidence: Evidence) -> List<Move> {
   claim result.is_empty() == evidence.bench.is_finished()
@@ -270,11 +244,14 @@ fn Planner.cost_after(edit self, evidence: Evidence, move: Move) -> Cost {
   }
 
   var total = each_suspect.times(evidence.suspects.size)
-  positions = positions_after(evidence, move)
-  for at, next in positions {
+  ways = branches(evidence, move)
+  for at, branch in ways {
     invariant total.parts
-      == own_removals(evidence, move) + positions[..at].sum(done => removals_left(done))
+      == own_removals(evidence, move)
+        + ways[..at].sum(done => removals_after(evidence, move, done.outcome))
 
+    next = evidence.after(move, branch.outcome)
+    proof useful_move_gets_closer(evidence, move, branch.outcome, next)
     total = total.plus(@cost_to_fit(next))
   }
 

@@ -1,7 +1,7 @@
 // How many parts a job can be expected to take, going only by the evidence.
 import ./bench { Move }
 import ./evidence { Evidence }
-import ./mechanic { Planner, positions_after, removals_left, removals_with, suggest }
+import ./mechanic { Planner, branches, removals_after, removals_left, removals_with, suggest }
 
 // A number of parts, on average.
 pub type Parts = Decimal(2)
@@ -25,11 +25,11 @@ pub fn prospect(edit planner: Planner, evidence: Evidence, taken_off: Int, move:
 
   var total = if move is :take_off(_) { evidence.suspects.size } else { 0 }
   spec own = total
-  positions = positions_after(evidence, move)
-  for at, next in positions {
-    invariant total == own + positions[..at].sum(done => removals_left(done))
+  ways = branches(evidence, move)
+  for at, branch in ways {
+    invariant total == own + ways[..at].sum(done => removals_after(evidence, move, done.outcome))
 
-    total += planner.cost_to_fit(next).parts
+    total += planner.cost_to_fit(evidence.after(move, branch.outcome)).parts
   }
 
   Parts(taken_off) + average(total, evidence.suspects.size)
