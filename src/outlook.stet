@@ -76,8 +76,6 @@ proof fn least_is_least(evidence: Evidence, moves: [Move]) {
   if moves.last() is some(move) {
     total_is_sum(evidence, move, branches_of(evidence, move))
     least_is_least(evidence, moves[..moves.size - 1])
-    prove moves.has(move)
-    prove every earlier in moves[..moves.size - 1] { moves.has(earlier) }
   }
 }
 
