@@ -37,9 +37,24 @@ covered (`:`) still rattles. A lucky player finishes this job with `off B`, `roc
 | `close` | put every part back, once the screw is in | each part's |
 | `look`, `notes` | see the machine, or your findings and the holes that are still possible | |
 | `hint` | ask the mechanic, who knows only what you know | |
+| `review` | see which of your moves were good, and which were lucky, during or after a job | |
 | `give up`, `next`, `help`, `quit` | `next hard` also changes the difficulty | |
 
 Fewer parts wins, and time breaks a tie. The mechanic plays the odds, so a hunch can beat them.
+To tell whether it was a good one, type `review`. This is that lucky player's:
+
+    Figures are parts taken off, so less is better.
+    Move    Choice   Luck  Forecast
+    start                      1.57
+    off B    +0.14   0.00      1.71  Better: rock.
+    rock      0.00  -0.71      1.00
+    fit E1    0.00   0.00      1.00
+    This job: par 1.57, choices +0.14, luck -0.71, 0 hinted.
+
+The *forecast* is the parts that you've taken off, plus the average number more that following the
+hints would take off, and *par* is the forecast at the start. A move's *choice* is how much it would
+change the forecast on average, over the holes that were possible. Its *luck* is the rest of the
+change. Luck evens out over many jobs, so totals are kept until you quit.
 
 ## What's proved
 **The machine** (src/bench.stet, src/job.stet)
@@ -56,7 +71,9 @@ Fewer parts wins, and time breaks a tie. The mechanic plays the odds, so a hunch
 
 **The commands** (src/session.stet)
 - A move that you type is that move on the same job, with the same answer. A refused move, a line
-  that isn't understood, `look`, `notes`, `hint` and `help` change nothing.
+  that isn't understood, `look`, `notes`, `review` and `help` change nothing, and `hint` changes only
+  the record of when you had hints.
+- Only `next` changes the totals of earlier jobs, and it counts one more just if you made a move.
 - A job ends just when the screw is in and every part is on, unless you give up, go on or quit.
 
 **The mechanic** (src/mechanic.stet, src/secrecy.stet, src/debrief.stet)
@@ -71,6 +88,13 @@ Fewer parts wins, and time breaks a tie. The mechanic plays the odds, so a hunch
 - The replay starts with the same machine and answer, and nothing known. It makes only the suggested
   moves until the screw is in, and then closes up.
 
+**The review** (src/review.stet, src/odds.stet, src/outlook.stet)
+- Par plus choices plus luck is exactly the last forecast. Once the screw is in, that's the number of
+  parts that you took off.
+- A move's choice depends only on the move and the position before it, and the move that the hint
+  suggests scores 0.00. Getting each position back from your notes is only tested.
+- A review gives nothing away, since "Nobody peeks" covers it and the totals too.
+
 The proofs start once a line has been read as a command, and stop at the game's state. They show that
 a reply gives nothing away, but not that its words and pictures are right. They don't cover how long a
 reply takes, or the reading and printing in src/main.stet.
@@ -82,6 +106,10 @@ reply takes, or the reading and printing in src/main.stet.
 - From the start of a job, no way of playing takes off fewer parts on average than the mechanic. This
   is compared with an exhaustive search, on 42 machines. On the 40 easy and medium ones, no way that
   takes off as few is quicker either. Once you've strayed from the hints, they aren't always the best.
+- Forecasts and prospects are what playing out the hints gives, for each possible hole. This is
+  compared on generated easy and medium jobs, and at the start of one hard job.
+- Which moves get a row in a review, their remarks, and the sums over several jobs. A review of 1,000
+  moves in a hard job takes under five seconds.
 - The score for "Knowing the answer", and that parts count for more than time.
 - Every hole is as likely to be the empty one, whatever the machine looks like. This is counted over
   5,000 jobs of each difficulty, so a slight bias could pass.
@@ -92,5 +120,6 @@ reply takes, or the reading and printing in src/main.stet.
 ## What's checked at run time
 - As a machine is built: its parts have a width and are listed from the top down, each hole is in one
   of them, and a part presses only on one that it lies directly on. The proofs rely on this.
+- As a review goes through your notes: each move was allowed, and could have had its result.
 - That a move names a part or a hole that the machine has, and any other index or arithmetic that the
   compiler couldn't prove safe.
