@@ -79,7 +79,8 @@ change. Luck evens out over many jobs, so totals are kept until you quit.
 **The mechanic** (src/mechanic.stet, src/secrecy.stet, src/debrief.stet)
 - Nobody peeks. Two jobs that have looked and sounded the same give the same reply to any line,
   whichever holes are empty, unless it's `give up` or a move whose result differs. Nor does a reply
-  work out the answer from the job's number, which is only shown as a label.
+  work out the answer from the job's number, which is only shown as a label. The two players must have
+  asked for the same hints and have the same totals, since a review shows those.
 - There's a suggestion until the job is done, and it's always allowed. From wherever you've got to,
   following the suggestions finishes the job, in at most three moves for each part and one for each
   possible hole.
@@ -93,7 +94,7 @@ change. Luck evens out over many jobs, so totals are kept until you quit.
   parts that you took off.
 - A move's choice depends only on the move and the position before it, and the move that the hint
   suggests scores 0.00. Getting each position back from your notes is only tested.
-- A review gives nothing away, since "Nobody peeks" covers it and the totals too.
+- A review gives nothing away about the empty hole. It's one of the replies that "Nobody peeks" covers.
 
 The proofs start once a line has been read as a command, and stop at the game's state. They show that
 a reply gives nothing away, but not that its words and pictures are right. They don't cover how long a
