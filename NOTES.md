@@ -1,7 +1,13 @@
 # Notes
 
 ## Open questions about the spec
-None.
+- **Should `Not needed.` go by the real hole before I've found it?** The ticket words the remark by
+  the empty hole, but a review works in the middle of a job, where that would break rule 10: in easy
+  job 5, `off C` and `review` would rule out every hole under C for free. Here rule 10 wins, and the
+  remark waits until my moves have shown that it's true.
+- **And after `give up`?** The debrief has named the hole by then, but my own moves haven't shown it,
+  so here the review stays as it was before I gave up. Marking every spare part there would spoil
+  nothing, but rule 10 would need an exception for it.
 
 ## Rules that must always hold
 1. A part comes off only after everything covering it is off, and goes back only after everything
@@ -18,6 +24,9 @@ None.
 9. A move's choice depends only on what I knew before making it, and the move that the hint suggests
    always scores 0.00.
 10. A review gives away nothing about the empty hole that my own moves haven't shown.
+11. In a finished job, the `off` rows without `Not needed.` are exactly as many as the parts that the
+    debrief gives for "Knowing the answer".
+12. A review is free, and changes nothing.
 
 ## Other rules
 - Parts count before time, both for the player and for the mechanic.
@@ -27,7 +36,7 @@ None.
 - Every hole is as likely to be the empty one, whatever the machine looks like.
 - Only a part that lies directly on another can press on it, and that silences it for every motion.
 - Uncovering a part doesn't show its holes. You have to try one, or take the part off.
-- A part that comes off twice counts twice. Hints, notes, reviews and looking are free.
+- A part that comes off twice counts twice. Hints, notes and looking are free.
 - A part can be named by its letter or its name, and case doesn't matter. `remove`, `replace`, `try`,
   `reassemble`, `?` and `exit` work in place of `off`, `on`, `fit`, `close`, `help` and `quit`.
 - `next` starts the job with the following number, even in the middle of one. Nothing is saved.
@@ -39,6 +48,11 @@ None.
 - A row says `Better:` and the hint for the position before it, if its choice is above zero.
 - A row says `Nothing to learn.` for a motion that would sound the same for every possible hole, or
   for trying a hole that's already ruled out.
+- An `off` row says `Not needed.`, after its other remarks, if I had already taken that part off in
+  this job, or if the part is in the way of none of the holes that are possible when I ask. So an
+  earlier row can gain the remark as I learn more. Its choice, and any hint, make no difference.
+- A part is in the way of a hole if it covers the hole's part, or covers another part that's in the
+  way. Pressing makes no difference, and the hole's own part isn't in the way.
 - A job counts toward the totals once it has a move, even if it's then given up or left by `next`.
   `So far` is shown when an earlier job counts, and includes this one if it does.
 - Every debrief has the review's summary lines, just before it offers the next job.
