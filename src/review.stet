@@ -5,7 +5,7 @@ import ./bench { Move }
 import ./evidence { Evidence }
 import ./job { Step }
 import ./machine { Machine }
-import ./mechanic { Planner, branches }
+import ./mechanic { Planner, branches, suspects_under }
 import ./narration
 import ./odds { Parts, choice_of, forecast_of }
 
@@ -17,14 +17,15 @@ data Row {
   is_hinted: Bool,
   better: Move?,
   has_nothing_to_learn: Bool,
+  is_not_needed: Bool = false,
 }
 
 pub type Review { par: Parts, rows: List<Row> }
 
-// Goes through a job's steps again, and judges each by what was known before it. `hinted` has the
+// Goes through a job's steps again, and judges each by what was known before it. Only whether a
+// removal was needed goes by `latest`, which is what's known after them all. `hinted` has the
 // positions of the steps that came after a hint.
-pub fn Review.new(machine: Machine, steps: [Step], hinted: Set<Size>) -> Review {
-  require not machine.holes.is_empty()
+pub fn Review.new(latest: Evidence, steps: [Step], hinted: Set<Size>) -> Review {
   claim result.adds_up()
 
   // Once the screw is in, nothing is left to chance.
@@ -32,6 +33,7 @@ pub fn Review.new(machine: Machine, steps: [Step], hinted: Set<Size>) -> Review 
     result.last_forecast().units == 100 * steps.count(step => step.move is :take_off(_))
   }
 
+  machine = latest.bench.machine
   var planner = Planner.new(), evidence = Evidence.new(machine), taken_off = 0
   par = odds.forecast(edit planner, evidence, taken_off)
   var rows = List<Row>()
@@ -52,7 +54,8 @@ pub fn Review.new(machine: Machine, steps: [Step], hinted: Set<Size>) -> Review 
     evidence.record(move, outcome)
     if move is :put_on(_) and before.bench.is_screw_fitted { continue }
 
-    rows.push(judge(edit planner, before, taken_off, move, evidence, hinted.has(at)))
+    row = judge(edit planner, before, taken_off, move, evidence, hinted.has(at))
+    rows.push(Row { ..row, is_not_needed: is_not_needed(latest, rows, move) })
     if move is :take_off(_) { taken_off += 1 }
   }
 
@@ -108,6 +111,13 @@ fn has_nothing_to_learn(evidence: Evidence, move: Move) -> Bool {
   }
 }
 
+// Returns whether a move is a removal that's known to have been spare. A part that's in the way of
+// any suspect might still be needed, and to say which way that falls would give the answer away.
+fn is_not_needed(latest: Evidence, earlier: [Row], move: Move) -> Bool {
+  :take_off(part) = move else return false
+  earlier.any(row => row.move == move) or suspects_under(latest, part).is_empty()
+}
+
 pub fn Review.report(self, machine: Machine, earlier: Totals) -> Text {
   var cells: List<List<Text>> = [
     ["Move", "Choice", "Luck", "Forecast"],
@@ -133,6 +143,7 @@ fn remarks(machine: Machine, row: Row) -> Text {
   if row.is_hinted { said.push("Hinted.") }
   if row.better is some(move) { said.push("Better: {narration.command_for(machine, move)}.") }
   if row.has_nothing_to_learn { said.push("Nothing to learn.") }
+  if row.is_not_needed { said.push("Not needed.") }
   said.join(" ")
 }
 

@@ -45,10 +45,10 @@ test "the mechanic's own moves score nothing, and closing up has no rows" {
     Figures are parts taken off, so less is better.
     Move    Choice   Luck  Forecast
     start                      2.14
-    off A     0.00   0.00      2.14
+    off A     0.00   0.00      2.14  Not needed.
     tilt      0.00  +0.19      2.33
     shake     0.00  +0.27      2.60
-    off B     0.00   0.00      2.60
+    off B     0.00   0.00      2.60  Not needed.
     tilt      0.00  +0.07      2.67
     rock      0.00  +0.33      3.00
     off C     0.00   0.00      3.00
@@ -68,11 +68,11 @@ test "other moves after the screw is in still have rows" {
     start                      1.83
     off A     0.00   0.00      1.83
     off B    +0.34   0.00      2.17  Better: rock.
-    off E    +1.00  -0.17      3.00  Better: rock.
+    off E    +1.00  -0.17      3.00  Better: rock. Not needed.
     on E      0.00   0.00      3.00
     fit E2    0.00   0.00      3.00
     tilt      0.00   0.00      3.00  Nothing to learn.
-    off C    +1.00   0.00      4.00  Better: on B.
+    off C    +1.00   0.00      4.00  Better: on B. Not needed.
     rock      0.00   0.00      4.00  Nothing to learn.
     This job: par 1.83, choices +2.34, luck -0.17, 0 hinted.
     """
@@ -100,16 +100,16 @@ test "a hard job" {
     Figures are parts taken off, so less is better.
     Move    Choice   Luck  Forecast
     start                      5.69
-    off A    +0.06   0.00      5.75  Better: rock.
+    off A    +0.06   0.00      5.75  Better: rock. Not needed.
     shake     0.00  +0.58      6.33
     rock      0.00  +0.31      6.64
-    off B     0.00   0.00      6.64
+    off B     0.00   0.00      6.64  Not needed.
     rock      0.00  +0.36      7.00
-    off F     0.00   0.00      7.00
+    off F     0.00   0.00      7.00  Not needed.
     tilt      0.00  +0.22      7.22
     shake     0.00  +0.28      7.50
-    off E     0.00   0.00      7.50
-    off I     0.00   0.00      7.50
+    off E     0.00   0.00      7.50  Not needed.
+    off I     0.00   0.00      7.50  Not needed.
     tilt      0.00  +0.33      7.83
     rock      0.00  -0.03      7.80
     shake     0.00  +0.70      8.50
@@ -140,7 +140,7 @@ test "a hint marks the next move, whether or not it's followed, and a refused mo
     Figures are parts taken off, so less is better.
     Move    Choice   Luck  Forecast
     start                      1.83
-    off C    +0.50   0.00      2.33  Hinted. Better: off A.
+    off C    +0.50   0.00      2.33  Hinted. Better: off A. Not needed.
     shake     0.00  +0.27      2.60  Hinted.
     shake     0.00   0.00      2.60  Nothing to learn.
     fit G1    0.00   0.00      2.60  Nothing to learn.
@@ -206,6 +206,154 @@ test "giving up shows the summary too, with the totals" {
     """)
 }
 
+test "a part that isn't in the way of the hole wasn't needed" {
+  lines = ["off C", "off B", "rock", "fit E1", "close"]
+  expect review_after(5, :easy, lines) == """
+    Figures are parts taken off, so less is better.
+    Move    Choice   Luck  Forecast
+    start                      1.57
+    off C    +0.29   0.00      1.86  Better: rock. Not needed.
+    off B    +0.28   0.00      2.14  Better: rock.
+    rock      0.00  -0.14      2.00
+    fit E1    0.00   0.00      2.00
+    This job: par 1.57, choices +0.57, luck -0.14, 0 hinted.
+    """
+}
+
+test "a removal that the mechanic suggested can be spare too" {
+  lines = [
+    "hint", "tilt", "hint", "off C", "hint", "off D", "hint", "fit G1", "hint", "off A", "hint",
+    "off B", "hint", "off E", "hint", "fit H1", "close",
+  ]
+  expect review_after(2, :medium, lines) == """
+    Figures are parts taken off, so less is better.
+    Move    Choice   Luck  Forecast
+    start                      3.15
+    tilt      0.00  +0.35      3.50  Hinted.
+    off C     0.00   0.00      3.50  Hinted. Not needed.
+    off D     0.00   0.00      3.50  Hinted. Not needed.
+    fit G1    0.00  +1.50      5.00  Hinted.
+    off A     0.00   0.00      5.00  Hinted.
+    off B     0.00   0.00      5.00  Hinted.
+    off E     0.00   0.00      5.00  Hinted.
+    fit H1    0.00   0.00      5.00  Hinted.
+    This job: par 3.15, choices 0.00, luck +1.85, 8 hinted.
+    """
+}
+
+test "the hole's own part wasn't needed" {
+  lines = ["off A", "off B", "off E", "on E", "fit E2", "close"]
+  expect review_after(13, :easy, lines) == """
+    Figures are parts taken off, so less is better.
+    Move    Choice   Luck  Forecast
+    start                      1.57
+    off A    +0.57   0.00      2.14  Better: tilt. Not needed.
+    off B    +0.43   0.00      2.57  Better: rock.
+    off E    +1.00  -0.57      3.00  Better: tilt. Not needed.
+    on E      0.00   0.00      3.00
+    fit E2    0.00   0.00      3.00
+    This job: par 1.57, choices +2.00, luck -0.57, 0 hinted.
+    """
+}
+
+test "only a part's first removal can be needed, and a refused one doesn't count" {
+  lines = ["off B", "on B", "off F", "off B", "hint", "off A", "off C", "rock", "fit F2", "close"]
+  expect review_after(11, :easy, lines) == """
+    Figures are parts taken off, so less is better.
+    Move    Choice  Luck  Forecast
+    start                     1.67
+    off B    +0.50  0.00      2.17  Better: shake.
+    on B     +0.50  0.00      2.67  Better: shake.
+    off B    +0.50  0.00      3.17  Better: shake. Not needed.
+    off A    +0.50  0.00      3.67  Hinted. Better: shake. Not needed.
+    off C    +0.33  0.00      4.00  Better: tilt.
+    rock      0.00  0.00      4.00
+    fit F2    0.00  0.00      4.00
+    This job: par 1.67, choices +2.33, luck 0.00, 1 hinted.
+    """
+}
+
+test "removals after the screw is in weren't needed, before or after closing up" {
+  lines = ["off B", "off C", "fit F2", "on C", "off C", "off A"]
+  expect review_after(12, :easy, lines) == """
+    Figures are parts taken off, so less is better.
+    Move    Choice   Luck  Forecast
+    start                      2.14
+    off B    +0.15   0.00      2.29  Better: off C.
+    off C    +0.28   0.00      2.57  Better: tilt.
+    fit F2    0.00  -0.57      2.00
+    off C    +1.00   0.00      3.00  Better: on B. Not needed.
+    off A    +1.00   0.00      4.00  Better: on C. Not needed.
+    This job: par 2.14, choices +2.43, luck -0.57, 0 hinted.
+    """
+  expect review_after(12, :easy, lines + ["close"]) == review_after(12, :easy, lines)
+}
+
+test "a part that came off in an earlier job can be needed again" {
+  lines = ["off A", "off B", "fit E1", "close"]
+  expect review_after(5, :easy, lines) == """
+    Figures are parts taken off, so less is better.
+    Move    Choice   Luck  Forecast
+    start                      1.57
+    off A    +0.86   0.00      2.43  Better: rock. Not needed.
+    off B    +0.14   0.00      2.57  Better: rock.
+    fit E1    0.00  -0.57      2.00
+    This job: par 1.57, choices +1.00, luck -0.57, 0 hinted.
+    """
+
+  next_job = ["next", "tilt", "rock", "off A", "off B", "fit E2", "close"]
+  expect review_after(5, :easy, lines[..] + next_job) == """
+    Figures are parts taken off, so less is better.
+    Move    Choice   Luck  Forecast
+    start                      1.50
+    tilt      0.00   0.00      1.50
+    rock      0.00  +0.50      2.00
+    off A     0.00   0.00      2.00
+    off B     0.00   0.00      2.00
+    fit E2    0.00   0.00      2.00
+    This job: par 1.50, choices 0.00, luck +0.50, 0 hinted.
+    So far, 2 jobs: par 3.07, choices +1.00, luck -0.07, 0 hinted.
+    """
+}
+
+test "a part is in the way if it covers another that is" {
+  lines = [
+    "tilt", "shake", "off D", "off G", "fit K1", "off B", "off C", "fit F2", "off A", "off E",
+    "off F", "fit I2", "close",
+  ]
+  expect review_after(20, :medium, lines) == """
+    Figures are parts taken off, so less is better.
+    Move    Choice   Luck  Forecast
+    start                      3.18
+    tilt      0.00  +0.25      3.43
+    shake     0.00  +0.90      4.33
+    off D     0.00   0.00      4.33  Not needed.
+    off G     0.00   0.00      4.33  Not needed.
+    fit K1    0.00  +1.17      5.50
+    off B     0.00   0.00      5.50
+    off C     0.00   0.00      5.50
+    fit F2    0.00  +1.50      7.00
+    off A     0.00   0.00      7.00
+    off E     0.00   0.00      7.00
+    off F     0.00   0.00      7.00
+    fit I2    0.00   0.00      7.00
+    This job: par 3.18, choices 0.00, luck +3.82, 0 hinted.
+    """
+}
+
+// In this job the empty hole is E1, and C covers only F and G.
+test "a removal isn't called spare until the player's own moves have shown that it was" {
+  expect not review_after(5, :easy, ["off C"]).contains("Not needed.")
+  expect review_after(5, :easy, ["off C", "give up"]) == review_after(5, :easy, ["off C"])
+  expect review_after(5, :easy, ["off C", "off B", "rock"])
+    .contains("off C   +0.29   0.00      1.86  Better: rock. Not needed.\n")
+}
+
+test "a second removal is spare at once, wherever the hole is" {
+  rows = review_after(5, :easy, ["off B", "on B", "off B"]).lines()[3..6]
+  expect rows.map(row => row.ends_with("Not needed.")) == [false, false, true]
+}
+
 type Picks = List<u8> where it.size <= 16
 
 // Makes allowed moves, and stops early if they finish the job.
@@ -218,7 +366,7 @@ fn wander(edit job: Job, picks: [u8]) {
   }
 }
 
-fn review_of(job: Job) -> Review { Review.new(job.evidence.bench.machine, job.steps, Set()) }
+fn review_of(job: Job) -> Review { Review.new(job.evidence, job.steps, Set()) }
 
 test "from any mess the hints score nothing, and the figures add up to the parts taken off" (
   number: Int,
@@ -232,7 +380,12 @@ test "from any mess the hints score nothing, and the figures add up to the parts
   mechanic.follow_suggestions(edit job)
 
   review = review_of(job)
-  expect review.rows[..own_rows.size] == own_rows
+  for at, row in own_rows {
+    // Later moves can show that a removal wasn't needed, and change nothing else about a row.
+    later = review.rows[at]
+    expect later == Row { ..row, is_not_needed: row.is_not_needed or later.is_not_needed }
+  }
+
   expect review.rows[own_rows.size..].all(row => row.choice == 0 and not row.has_nothing_to_learn)
   totals = review.totals()
   expect totals.par + totals.choices + totals.luck == Parts(job.cost().parts)

@@ -38,7 +38,7 @@ fn Session.job_sheet(self) -> Text {
   "Job {@number} ({@difficulty.name}): a {bench.machine.name}\n\n{narration.overview(bench)}"
 }
 
-fn Session.review(self) -> Review { Review.new(@job.evidence.bench.machine, @job.steps, @hinted) }
+fn Session.review(self) -> Review { Review.new(@job.evidence, @job.steps, @hinted) }
 
 // Returns the reply to a line, which is empty if the line was blank.
 pub fn Session.respond(edit self, line: Str) -> Text {
