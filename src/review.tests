@@ -1,5 +1,7 @@
+import ./debrief
 import ./factory { Difficulty }
 import ./job { Job }
+import ./machine { HoleId, PartId }
 import ./mechanic
 import ./samples { every_move }
 import ./session { Session }
@@ -429,4 +431,65 @@ test "a move's choice is the same however it turns out" (number: Int, picks: Pic
   }
 
   expect choices.size == 1
+}
+
+// The ticket's own words, for someone who knows the hole.
+fn is_in_the_way(machine: Machine, part: PartId, hole: HoleId) -> Bool {
+  machine.covers(part, machine.holes[hole].part)
+    or machine.part_ids()
+      .any(lower => machine.covers(part, lower) and is_in_the_way(machine, lower, hole))
+}
+
+// Returns whether each of a job's removals would have been spare, if this hole were the empty one.
+fn spare_removals(job: Job, hole: HoleId) -> List<Bool> {
+  var lifted = Set<PartId>(), spare = List<Bool>()
+  for step in job.steps {
+    :take_off(part) = step.move else continue
+    spare.push(lifted.has(part) or not is_in_the_way(job.evidence.bench.machine, part, hole))
+    lifted.add(part)
+  }
+
+  spare
+}
+
+// Reads back whether each `off` row has the remark, and checks that no other line does.
+fn marked_removals(job: Job) -> List<Bool> {
+  lines = review_of(job).report(job.evidence.bench.machine, Totals {}).lines().map(line => "{line}")
+  expect lines.all(line => line.starts_with("off ") or not line.contains("Not needed."))
+  lines.filter(line => line.starts_with("off ")).map(line => line.ends_with(" Not needed."))
+}
+
+test "a removal is marked just when it was spare for every hole that's still possible" (
+  number: Int,
+  difficulty: Difficulty,
+  picks: Picks,
+) {
+  set_time_limit(120s)
+  var job = factory.new_job(number, difficulty)
+  wander(edit job, picks)
+  by_hole = job.evidence.suspects.map(hole => spare_removals(job, hole))
+  expect marked_removals(job)
+    == List.filled_by(by_hole[0].size, at => by_hole.all(spare => spare[at]))
+}
+
+test "a finished job has an unmarked removal for each part that knowing the answer takes" (
+  number: Int,
+  difficulty: Difficulty,
+  before_fitting: Picks,
+  after_fitting: Picks,
+) {
+  set_time_limit(120s)
+  var job = factory.new_job(number, difficulty)
+  wander(edit job, before_fitting)
+  while not job.evidence.bench.is_screw_fitted {
+    _ = job.play(mechanic.suggest(job.evidence) else panic("the job isn't done"))
+  }
+
+  wander(edit job, after_fitting)
+  job.reassemble()
+
+  marked = marked_removals(job)
+  expect marked == spare_removals(job, job.evidence.suspects[0])
+  (_, some(score)) = debrief.report(job).cut_text("Knowing the answer") else panic("it has no row")
+  expect score.words().first()?.to_int() == marked.count(is_marked => not is_marked)
 }
