@@ -121,6 +121,22 @@ spec fn Bench.is_exposed(self, part: PartId) -> Bool {
   }
 }
 
+// A part can be reached only when all that holds it down is off, and not just what covers it.
+pub proof fn nothing_holds_down(bench: Bench, top: PartId, part: PartId) {
+  require bench.machine.holds_down(top, part)
+  require bench.is_off[part] or bench.allows(:take_off(part))
+  decreases part
+  claim bench.is_off[top]
+
+  prove every between in 0..part {
+    if bench.machine.holds_down(top, between) and bench.machine.covers(between, part) {
+      bench.is_off[top]
+    }
+  } by {
+    nothing_holds_down(bench, top, between)
+  }
+}
+
 // Returns a part that can come off now, and is either this one or holds it down.
 pub spec fn Bench.first_to_lift(self, part: PartId) -> PartId {
   decreases part

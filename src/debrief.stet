@@ -15,6 +15,11 @@ pub fn report(played: Job) -> Text {
       and job.answer() == played.answer()
   }
 
+  // Knowing the answer takes off just the parts that are in the way of the real hole.
+  claim before comparison(_, _, direct) {
+    direct.parts == played.evidence.bench.machine.count_in_the_way(played.answer())
+  }
+
   var replay = played.restarted()
   story = solve(edit replay)
 
@@ -63,8 +68,12 @@ fn solve(edit job: Job) -> Text {
 
 // Returns what the job costs someone who goes straight to the hole.
 fn direct_cost(machine: Machine, hole: HoleId) -> Cost {
+  claim result.parts == machine.count_in_the_way(hole)
+
   var total = cost_of(machine, :fit(hole))
-  for part in machine.part_ids() {
+  for at, part in machine.part_ids() {
+    invariant total.parts == range_list(0, at).count(done => machine.is_in_the_way(done, hole))
+
     if machine.parts_held_down_by(part).has(machine.holes[hole].part) {
       total = total.plus(cost_of(machine, :take_off(part))).plus(cost_of(machine, :put_on(part)))
     }

@@ -87,6 +87,15 @@ pub spec fn Machine.holds_down(self, top: PartId, part: PartId) -> Bool {
       or any between in 0..part { @holds_down(top, between) and @covers(between, part) })
 }
 
+// Says that a part has to come off before the screw can go in this hole.
+pub spec fn Machine.is_in_the_way(self, part: PartId, hole: HoleId) -> Bool {
+  hole < @holes.size and @holds_down(part, @holes[hole].part)
+}
+
+pub spec fn Machine.count_in_the_way(self, hole: HoleId) -> Int {
+  range_list(0, @parts.size).count(part => @is_in_the_way(part, hole))
+}
+
 pub fn Machine.part_ids(self) -> List<PartId> {
   claim result.size == @parts.size
   claim every at, part in result { part == at }

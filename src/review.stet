@@ -1,10 +1,10 @@
 // Tells the player's choices from their luck. It goes by the machine and the notes, and is never
 // given the hidden answer.
 import unicode
-import ./bench { Move }
+import ./bench { Move, nothing_holds_down }
 import ./evidence { Evidence }
 import ./job { Step }
-import ./machine { Machine }
+import ./machine { HoleId, Machine, PartId }
 import ./mechanic { Planner, branches, suspects_under }
 import ./narration
 import ./odds { Parts, choice_of, forecast_of }
@@ -33,6 +33,23 @@ pub fn Review.new(latest: Evidence, steps: [Step], hinted: Set<Size>) -> Review 
     result.last_forecast().units == 100 * steps.count(step => step.move is :take_off(_))
   }
 
+  claim marks_spare_removals(result.rows, latest)
+  claim every hole in latest.suspects { result.is_fair_to(latest.bench.machine, hole) }
+
+  // If the only suspect has been tried, each part in its way has one unmarked removal.
+  claim every hole in latest.suspects {
+    if latest.suspects.all(other => other == hole) and steps.any(step => step.move == :fit(hole)) {
+      result.unmarked_removals() == latest.bench.machine.count_in_the_way(hole)
+    }
+  } by {
+    unmarked_are_in_the_way(result.rows, latest, hole)
+    count_same(
+      range_list(0, latest.bench.machine.parts.size),
+      part => latest.bench.machine.is_in_the_way(part, hole) and has_removal(result.rows, part),
+      part => latest.bench.machine.is_in_the_way(part, hole),
+    )
+  }
+
   machine = latest.bench.machine
   var planner = Planner.new(), evidence = Evidence.new(machine), taken_off = 0
   par = odds.forecast(edit planner, evidence, taken_off)
@@ -44,10 +61,28 @@ pub fn Review.new(latest: Evidence, steps: [Step], hinted: Set<Size>) -> Review 
       == steps[..at].any(done => done.outcome is :screw_fitted)
     invariant Review { par, rows }.adds_up()
     invariant Review { par, rows }.last_forecast().units == forecast_of(evidence, taken_off)
+    invariant marks_spare_removals(rows, latest)
+    invariant every part, is_off in evidence.bench.is_off {
+      if is_off { has_removal(rows, part) }
+    }
+
+    invariant every done in steps[..at] {
+      if done.move is :fit(hole) { clears_the_way(rows, machine, hole) }
+    }
 
     Step { move, outcome } = step
     if not evidence.could_record(move, outcome) {
       panic("the steps come from a job on this machine")
+    }
+
+    prove if move is :fit(hole) { clears_the_way(rows, machine, hole) } by {
+      if move is :fit(hole) {
+        prove every part in 0..machine.parts.size {
+          if machine.is_in_the_way(part, hole) { evidence.bench.is_off[part] }
+        } by {
+          nothing_holds_down(evidence.bench, part, machine.holes[hole].part)
+        }
+      }
     }
 
     before = copy evidence
@@ -74,6 +109,8 @@ fn judge(
   proved require before.bench.allows(move) and after.bench.machine == before.bench.machine
   proved require planner.suits(before.bench.machine)
   claim planner.suits(before.bench.machine)
+
+  claim result.move == move
 
   // The choice doesn't depend on how the move turned out, or on what the planner has been asked.
   claim result.choice.units == choice_of(before, move)
@@ -117,6 +154,74 @@ fn is_not_needed(latest: Evidence, earlier: [Row], move: Move) -> Bool {
   :take_off(part) = move else return false
   earlier.any(row => row.move == move) or suspects_under(latest, part).is_empty()
 }
+
+// Says that a row is marked just if it takes off a part that has been off before, or one that's in
+// the way of no suspect.
+spec fn marks_spare_removals(rows: [Row], latest: Evidence) -> Bool {
+  every at, row in rows {
+    row.is_not_needed
+      == (row.move is :take_off(part)
+        and (has_removal(rows[..at], part)
+          or every hole in latest.suspects { not latest.bench.machine.is_in_the_way(part, hole) }))
+  }
+}
+
+spec fn has_removal(rows: [Row], part: PartId) -> Bool {
+  rows.any(row => row.move == :take_off(part))
+}
+
+spec fn clears_the_way(rows: [Row], machine: Machine, hole: HoleId) -> Bool {
+  every part in 0..machine.parts.size {
+    if machine.is_in_the_way(part, hole) { has_removal(rows, part) }
+  }
+}
+
+spec fn count_unmarked(rows: [Row]) -> Int {
+  rows.count(row => row.move is :take_off(_) and not row.is_not_needed)
+}
+
+// With one suspect left, there's an unmarked removal for each part in its way that has come off.
+proof fn unmarked_are_in_the_way(rows: [Row], latest: Evidence, hole: HoleId) {
+  spec machine = latest.bench.machine
+  spec parts = range_list(0, machine.parts.size)
+
+  require marks_spare_removals(rows, latest)
+  require latest.suspects.has(hole)
+  require every suspect in latest.suspects { suspect == hole }
+
+  claim count_unmarked(rows)
+    == parts.count(part => machine.is_in_the_way(part, hole) and has_removal(rows, part))
+
+  last = rows.last() else return
+  earlier = rows[..rows.size - 1]
+  unmarked_are_in_the_way(earlier, latest, hole)
+  if last.move is :take_off(lifted) and not last.is_not_needed {
+    count_differs_at(
+      parts,
+      lifted,
+      part => machine.is_in_the_way(part, hole) and has_removal(rows, part),
+      part => machine.is_in_the_way(part, hole) and has_removal(earlier, part),
+    )
+  } else {
+    count_same(
+      parts,
+      part => machine.is_in_the_way(part, hole) and has_removal(rows, part),
+      part => machine.is_in_the_way(part, hole) and has_removal(earlier, part),
+    )
+  }
+}
+
+// Says that only removals are marked, and never the first one of a part in the way of this hole.
+pub spec fn Review.is_fair_to(self, machine: Machine, hole: HoleId) -> Bool {
+  every at, row in @rows {
+    if row.is_not_needed {
+      row.move is :take_off(part)
+        and (has_removal(@rows[..at], part) or not machine.is_in_the_way(part, hole))
+    }
+  }
+}
+
+pub spec fn Review.unmarked_removals(self) -> Int { count_unmarked(@rows) }
 
 pub fn Review.report(self, machine: Machine, earlier: Totals) -> Text {
   var cells: List<List<Text>> = [

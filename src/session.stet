@@ -38,7 +38,19 @@ fn Session.job_sheet(self) -> Text {
   "Job {@number} ({@difficulty.name}): a {bench.machine.name}\n\n{narration.overview(bench)}"
 }
 
-fn Session.review(self) -> Review { Review.new(@job.evidence, @job.steps, @hinted) }
+fn Session.review(self) -> Review {
+  spec machine = @job.evidence.bench.machine
+
+  // The review isn't given the answer, but it never calls a removal spare that the answer needed.
+  claim result.is_fair_to(machine, @job.answer())
+
+  // Once the screw is in, the unmarked removals are as many as the debrief's "Knowing the answer".
+  claim if @job.evidence.bench.is_screw_fitted {
+    result.unmarked_removals() == machine.count_in_the_way(@job.answer())
+  }
+
+  Review.new(@job.evidence, @job.steps, @hinted)
+}
 
 // Returns the reply to a line, which is empty if the line was blank.
 pub fn Session.respond(edit self, line: Str) -> Text {
