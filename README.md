@@ -56,6 +56,15 @@ hints would take off, and *par* is the forecast at the start. A move's *choice* 
 change the forecast on average, over the holes that were possible. Its *luck* is the rest of the
 change. Luck evens out over many jobs, so totals are kept until you quit.
 
+An `off` row says `Not needed.` if someone who knew the answer wouldn't have made that removal, because
+the part isn't in the way of the empty hole, or you had already taken it off. Had that player begun
+with `off C`, its row would read:
+
+    off C    +0.29   0.00      1.86  Better: rock. Not needed.
+
+A review never tells you more than your own moves have, even if you give up. So until you've found the
+hole, a part's first removal is marked only if it's in the way of none of the holes still possible.
+
 ## What's proved
 **The machine** (src/bench.stet, src/job.stet)
 - No part is ever off while one that covers it is on. A move is refused just when the rules forbid
@@ -94,6 +103,10 @@ change. Luck evens out over many jobs, so totals are kept until you quit.
   parts that you took off.
 - A move's choice depends only on the move and the position before it, and the move that the hint
   suggests scores 0.00. Getting each position back from your notes is only tested.
+- A row is marked `Not needed.` just if it takes off a part that an earlier row took off, or one that's
+  in the way of no hole that's still possible. So a removal that the real hole needed is never marked.
+- Once the screw is in, the unmarked removals are exactly as many as the parts for "Knowing the
+  answer", which are those in the way of the real hole.
 - A review gives nothing away about the empty hole. It's one of the replies that "Nobody peeks" covers.
 
 The proofs start once a line has been read as a command, and stop at the game's state. They show that
@@ -109,9 +122,9 @@ reply takes, or the reading and printing in src/main.stet.
   takes off as few is quicker either. Once you've strayed from the hints, they aren't always the best.
 - Forecasts and prospects are what playing out the hints gives, for each possible hole. This is
   compared on generated easy and medium jobs, and at the start of one hard job.
-- Which moves get a row in a review, their remarks, and the sums over several jobs. A review of 1,000
-  moves in a hard job takes under five seconds.
-- The score for "Knowing the answer", and that parts count for more than time.
+- Which moves get a row in a review, their remarks other than `Not needed.`, and the sums over several
+  jobs. A review of 1,000 moves in a hard job takes under five seconds.
+- The time for "Knowing the answer", and that parts count for more than time.
 - Every hole is as likely to be the empty one, whatever the machine looks like. This is counted over
   5,000 jobs of each difficulty, so a slight bias could pass.
 - A job's number always gives the same job. 210 numbers are pinned for each difficulty.
