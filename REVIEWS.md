@@ -1,0 +1,26 @@
+# Reviews
+
+## 2027-01-07, at d12f776
+**No bug found.**
+
+What I tried, on the built program:
+- 2,400 jobs at all three difficulties, with about 40,000 random or hinted moves, against a separate
+  model that reads only the printed picture and chart. They agreed on refusals, rattles, notes,
+  scores, the counts in hints, the debrief's costs and verdict, and the rows and totals of 8,400
+  reviews. Play included repeated removals, moves after the screw was in, `give up` and `next`.
+- The mechanic's replay of hard jobs 1 to 1,000. The slowest took 0.2 s, and all fit 80 columns.
+- 20,000 moves and a review (0.4 s), and the totals of 1,000 jobs in one session.
+- Job 0, a negative job, the largest job and then `next`, and wrong options.
+- Mixed case, tabs, CR LF, a byte-order mark, bytes that aren't text, no final newline, and the game
+  piped into itself.
+
+For the owner to decide. Both are deliberate, and NOTES.md gives the rules:
+1. **After `give up`, should a review mark the spare parts?** In easy job 5, type `off C`, `off A`,
+   `give up` and `review`. The debrief names E1, and says that knowing the answer takes one part, which
+   is B. Neither row says `Not needed.`, though the ticket's words would mark both. So a player who
+   gives up still has to trace the diagram, and may take the unmarked rows as needed. The same holds
+   before `give up`, but there a mark would give the answer away.
+2. **Should a hint say when it isn't the best move?** In medium job 812, after `off B` and `rock`,
+   following the hints takes 3.00 parts on average, while `on B` brings that to 2.67. The hint gives no
+   warning. You've already settled that a hint never puts a part back to listen, so this is only its
+   price. Three of the 40,000 moves beat the hint, all by putting a part back.
