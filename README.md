@@ -79,17 +79,17 @@ hole, a part's first removal is marked only if it's in the way of none of the ho
   move, as in the table above.
 
 **The commands** (src/session.stet)
-- A move that you type is that move on the same job, with the same answer. A refused move, a line
-  that isn't understood, `look`, `notes`, `review` and `help` change nothing, and `hint` changes only
-  the record of when you had hints.
-- Only `next` changes the totals of earlier jobs, and it counts one more just if you made a move.
-- A job ends just when the screw is in and every part is on, unless you give up, go on or quit.
+- The game makes the move that you ask for, if it's allowed, and never swaps the machine or the answer
+  during a job.
+- A refused move, a line that isn't understood, `look`, `notes`, `review` and `help` change nothing.
+  `hint` changes only the record of when you had hints.
+- Only `next` changes the totals of earlier jobs. The job that you leave counts just if you made a move.
+- A job ends just when the screw is in and every part is on, or by `give up`, `next` or `quit`.
 
 **The mechanic** (src/mechanic.stet, src/secrecy.stet, src/debrief.stet)
-- Nobody peeks. Two jobs that have looked and sounded the same give the same reply to any line,
-  whichever holes are empty, unless it's `give up` or a move whose result differs. Nor does a reply
-  work out the answer from the job's number, which is only shown as a label. The two players must have
-  asked for the same hints and have the same totals, since a review shows those.
+- Nobody peeks. Only a move's result and `give up` tell you anything new about the empty hole. All else
+  that's said about a job follows from what you've seen and heard, when you had hints, and your totals.
+  Once a job has started, its number is only a label, and isn't used to work out the answer.
 - There's a suggestion until the job is done, and it's always allowed. From wherever you've got to,
   following the suggestions finishes the job, in at most three moves for each part and one for each
   possible hole.
@@ -102,16 +102,19 @@ hole, a part's first removal is marked only if it's in the way of none of the ho
 - Par plus choices plus luck is exactly the last forecast. Once the screw is in, that's the number of
   parts that you took off.
 - A move's choice depends only on the move and the position before it, and the move that the hint
-  suggests scores 0.00. Getting each position back from your notes is only tested.
+  suggests scores 0.00. That's proved of scoring one move. Going back through your moves, and giving
+  each row its own score, is only tested.
 - A row is marked `Not needed.` just if it takes off a part that an earlier row took off, or one that's
-  in the way of no hole that's still possible. So a removal that the real hole needed is never marked.
+  in the way of no hole that's still possible. So a part in the way of the real hole is never marked
+  the first time that it comes off.
 - Once the screw is in, the unmarked removals are exactly as many as the parts for "Knowing the
   answer", which are those in the way of the real hole.
 - A review gives nothing away about the empty hole. It's one of the replies that "Nobody peeks" covers.
 
 The proofs start once a line has been read as a command, and stop at the game's state. They show that
-a reply gives nothing away, but not that its words and pictures are right. They don't cover how long a
-reply takes, or the reading and printing in src/main.stet.
+a reply gives nothing away, but not that its words and pictures are right. They don't show that the
+game never crashes, and don't cover how long a reply takes, or the reading and printing in
+src/main.stet.
 
 ## What's only tested
 - Reading your commands, and putting the results, the hints and the debrief into words and pictures.
