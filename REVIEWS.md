@@ -24,3 +24,27 @@ For the owner to decide. Both are deliberate, and NOTES.md gives the rules:
    following the hints takes 3.00 parts on average, while `on B` brings that to 2.67. The hint gives no
    warning. You've already settled that a hint never puts a part back to listen, so this is only its
    price. Three of the 40,000 moves beat the hint, all by putting a part back.
+
+## 2027-01-07, second review, at e3cdb95
+**No bug found**, and nothing new for the owner to decide. The two questions above still stand.
+
+What I tried, on the built program, where the first review hadn't looked:
+- The owner's 19 given cases. Fifteen match exactly. The other four are the old ones that turns.jsonl
+  replaces, and they differ only by `Not needed.`
+- Whether the mechanic is the best, beyond the 42 machines in the tests. In 10,000 jobs of each
+  difficulty, par was the fewest parts that an exhaustive search found, and the time for "Knowing the
+  answer" was right. In the replays of 1,000 easy and 400 medium jobs, no other move would have taken
+  off fewer parts on average, or as few and been quicker. Neither search puts a part back to listen.
+- Fairness, in those 30,000 jobs. The mechanic's luck averaged zero, within sampling error, and the
+  hole's place in the chart showed no drift or link from one job to the next.
+- The whole wording of 120,000 hints after random play and of 27,000 replayed moves, and the picture
+  from `look` after each of those random moves, against a separate model.
+- Playing each of those 3,000 games again with parts' names, the other words for commands, and
+  reviews, notes and mistakes in between. The results, hints and final review were the same.
+- The five-second limit at its worst. I timed par in 30,000 hard jobs, and gave each of the slowest 60
+  eight games of 1,000 moves that keep reaching new positions. The slowest review took 0.2 s.
+- A real terminal: Ctrl-C, Ctrl-D in the middle of a line, arrow keys, a paste, stopping and resuming,
+  a resize, a hang-up, and over ten minutes of thinking. Also non-blocking pipes, with a reader that
+  stalls for 70 s.
+- `give up` with the screw already in, giving up twice, and `next` twice. Reaching a job by `next`
+  gives the same sheet as `--job`, for 200 jobs of each difficulty, and 500 random starts all differed.
