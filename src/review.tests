@@ -344,9 +344,8 @@ test "a part is in the way if it covers another that is" {
 }
 
 // In this job the empty hole is E1, and C covers only F and G.
-test "a removal isn't called spare until the player's own moves have shown that it was" {
+test "during a job, a removal isn't called spare until the player's own moves have shown it" {
   expect not review_after(5, :easy, ["off C"]).contains("Not needed.")
-  expect review_after(5, :easy, ["off C", "give up"]) == review_after(5, :easy, ["off C"])
   expect review_after(5, :easy, ["off C", "off B", "rock"])
     .contains("off C   +0.29   0.00      1.86  Better: rock. Not needed.\n")
 }
@@ -354,6 +353,79 @@ test "a removal isn't called spare until the player's own moves have shown that 
 test "a second removal is spare at once, wherever the hole is" {
   rows = review_after(5, :easy, ["off B", "on B", "off B"]).lines()[3..6]
   expect rows.map(row => row.ends_with("Not needed.")) == [false, false, true]
+}
+
+test "giving up marks the removals that the answer didn't need" {
+  expect review_after(5, :easy, ["off C", "off A", "give up"]) == """
+    Figures are parts taken off, so less is better.
+    Move   Choice  Luck  Forecast
+    start                    1.57
+    off C   +0.29  0.00      1.86  Better: rock. Not needed.
+    off A   +0.71  0.00      2.57  Better: rock. Not needed.
+    This job: par 1.57, choices +1.00, luck 0.00, 0 hinted.
+    """
+}
+
+test "giving up leaves a needed removal unmarked, and giving up again changes nothing" {
+  said = replies(5, :easy, ["off C", "off B", "review", "give up", "review", "give up", "review"])
+  expect said[4] == """
+    Figures are parts taken off, so less is better.
+    Move   Choice  Luck  Forecast
+    start                    1.57
+    off C   +0.29  0.00      1.86  Better: rock. Not needed.
+    off B   +0.28  0.00      2.14  Better: rock.
+    This job: par 1.57, choices +0.57, luck 0.00, 0 hinted.
+    """
+  expect said[2] == said[4].replace(" Not needed.", "")
+  expect said[6] == said[4]
+}
+
+test "giving up marks spare removals that the mechanic suggested" {
+  lines = ["hint", "tilt", "hint", "off C", "hint", "off D", "give up"]
+  expect review_after(2, :medium, lines) == """
+    Figures are parts taken off, so less is better.
+    Move   Choice   Luck  Forecast
+    start                     3.15
+    tilt     0.00  +0.35      3.50  Hinted.
+    off C    0.00   0.00      3.50  Hinted. Not needed.
+    off D    0.00   0.00      3.50  Hinted. Not needed.
+    This job: par 3.15, choices 0.00, luck +0.35, 3 hinted.
+    """
+}
+
+test "after giving up, a needed part's second removal is still spare" {
+  expect review_after(2, :hard, ["off A", "off C", "on C", "off C", "off B", "give up"]) == """
+    Figures are parts taken off, so less is better.
+    Move   Choice  Luck  Forecast
+    start                    5.69
+    off A   +0.06  0.00      5.75  Better: rock. Not needed.
+    off C   +0.31  0.00      6.06  Better: shake.
+    on C    +0.69  0.00      6.75  Better: shake.
+    off C   +0.31  0.00      7.06  Better: shake. Not needed.
+    off B   +0.13  0.00      7.19  Better: shake. Not needed.
+    This job: par 5.69, choices +1.50, luck 0.00, 0 hinted.
+    """
+}
+
+test "the remark waits again in the job after one that was given up" {
+  lines = ["off A", "give up", "review", "next", "off C", "review", "give up", "review"]
+  said = replies(5, :easy, lines)
+  expect said[2].contains("off A   +0.86  0.00      2.43  Better: rock. Not needed.\n")
+  expect said[7] == """
+    Figures are parts taken off, so less is better.
+    Move   Choice  Luck  Forecast
+    start                    1.50
+    off C   +0.50  0.00      2.00  Better: tilt. Not needed.
+    This job: par 1.50, choices +0.50, luck 0.00, 0 hinted.
+    So far, 2 jobs: par 3.07, choices +1.36, luck 0.00, 0 hinted.
+    """
+  expect said[5] == said[7].replace(" Not needed.", "")
+}
+
+test "giving up with the screw in has nothing to add" {
+  said = replies(5, :easy, ["off A", "off B", "fit E1", "review", "give up", "review"])
+  expect said[3].contains("off A    +0.86   0.00      2.43  Better: rock. Not needed.\n")
+  expect said[5] == said[3]
 }
 
 type Picks = List<u8> where it.size <= 16
