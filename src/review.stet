@@ -221,6 +221,16 @@ pub spec fn Review.is_fair_to(self, machine: Machine, hole: HoleId) -> Bool {
   }
 }
 
+// Says that the unmarked removals are exactly the first ones of parts in the way of this hole.
+pub spec fn Review.is_exact_for(self, machine: Machine, hole: HoleId) -> Bool {
+  every at, row in @rows {
+    if row.move is :take_off(part) {
+      (not row.is_not_needed)
+        == (machine.is_in_the_way(part, hole) and not has_removal(@rows[..at], part))
+    }
+  }
+}
+
 pub spec fn Review.unmarked_removals(self) -> Int { count_unmarked(@rows) }
 
 pub fn Review.report(self, machine: Machine, earlier: Totals) -> Text {

@@ -5,6 +5,7 @@ import ./machine { HoleId, PartId }
 import ./mechanic
 import ./samples { every_move }
 import ./session { Session }
+import ./words { hole_name }
 
 fn replies(number: Int, difficulty: Difficulty, lines: [Str]) -> List<Text> {
   var session = Session.new(number, difficulty)
@@ -525,10 +526,14 @@ fn spare_removals(job: Job, hole: HoleId) -> List<Bool> {
 }
 
 // Reads back whether each `off` row has the remark, and checks that no other line does.
-fn marked_removals(job: Job) -> List<Bool> {
-  lines = review_of(job).report(job.evidence.bench.machine, Totals {}).lines().map(line => "{line}")
+fn marks_in(report: Str) -> List<Bool> {
+  lines = report.lines()
   expect lines.all(line => line.starts_with("off ") or not line.contains("Not needed."))
   lines.filter(line => line.starts_with("off ")).map(line => line.ends_with(" Not needed."))
+}
+
+fn marked_removals(job: Job) -> List<Bool> {
+  marks_in(review_of(job).report(job.evidence.bench.machine, Totals {}))
 }
 
 test "a removal is marked just when it was spare for every hole that's still possible" (
@@ -564,4 +569,47 @@ test "a finished job has an unmarked removal for each part that knowing the answ
   expect marked == spare_removals(job, job.evidence.suspects[0])
   (_, some(score)) = debrief.report(job).cut_text("Knowing the answer") else panic("it has no row")
   expect score.words().first()?.to_int() == marked.count(is_marked => not is_marked)
+}
+
+// Returns the hole that a debrief names.
+fn hole_named_in(said: Str, machine: Machine) -> HoleId {
+  machine.hole_ids()
+      .find_where(hole => said.contains("The screw came from hole {hole_name(machine, hole)},"))
+    else panic("it isn't a debrief")
+}
+
+// Each round is a job in the same session, so that one job's answer could linger in the next.
+test "giving up adds the remark to the rest of the spare removals, and changes nothing else" (
+  number: Int,
+  difficulty: Difficulty,
+  first: Picks,
+  second: Picks,
+) {
+  set_time_limit(120s)
+  var session = Session.new(number, difficulty)
+  for round, picks in [first, second] {
+    var job = factory.new_job(number +% round, difficulty)
+    wander(edit job, picks)
+    machine = job.evidence.bench.machine
+    var said = ""
+    for step in job.steps {
+      _ = session.respond("hint")
+      said = session.respond(narration.command_for(machine, step.move))
+    }
+
+    before = session.respond("review")
+    expect marks_in(before) == marked_removals(job)
+    if not job.evidence.bench.is_finished() { said = session.respond("give up") }
+
+    after = session.respond("review")
+    expect marks_in(after) == spare_removals(job, hole_named_in(said, machine))
+    expect after.lines().size == before.lines().size
+    for at, line in before.lines() {
+      // Remarks are one space apart, and the first is two spaces from the figures.
+      later = after.lines()[at]
+      expect later == line or later == "{line} Not needed." or later == "{line}  Not needed."
+    }
+
+    _ = session.respond("next")
+  }
 }

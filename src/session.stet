@@ -44,6 +44,9 @@ fn Session.review(self) -> Review {
   // The review isn't given the answer, but it never calls a removal spare that the answer needed.
   claim result.is_fair_to(machine, @job.answer())
 
+  // Once a job is over, however it ended, the marks go by the real hole.
+  claim if @stage is :job_ended { result.is_exact_for(machine, @job.answer()) }
+
   // Once the screw is in, the unmarked removals are as many as the debrief's "Knowing the answer".
   claim if @job.evidence.bench.is_screw_fitted {
     result.unmarked_removals() == machine.count_in_the_way(@job.answer())
