@@ -1,13 +1,7 @@
 # Notes
 
 ## Open questions about the spec
-- **Should `Not needed.` go by the real hole before I've found it?** The ticket words the remark by
-  the empty hole, but a review works in the middle of a job, where that would break rule 10: in easy
-  job 5, `off C` and `review` would rule out every hole under C for free. Here rule 10 wins, and the
-  remark waits until my moves have shown that it's true.
-- **And after `give up`?** The debrief has named the hole by then, but my own moves haven't shown it,
-  so here the review stays as it was before I gave up. Marking every spare part there would spoil
-  nothing, but rule 10 would need an exception for it.
+None.
 
 ## Rules that must always hold
 1. A part comes off only after everything covering it is off, and goes back only after everything
@@ -23,15 +17,19 @@
    parts that I took off.
 9. A move's choice depends only on what I knew before making it, and the move that the hint suggests
    always scores 0.00.
-10. A review gives away nothing about the empty hole that my own moves haven't shown.
-11. In a finished job, the `off` rows without `Not needed.` are exactly as many as the parts that the
-    debrief gives for "Knowing the answer".
+10. In a job that I haven't given up, a review gives away nothing about the empty hole that my own
+    moves haven't shown.
+11. Once a job is over, finished or given up, the `off` rows without `Not needed.` are exactly my first
+    removals of parts in the way of the empty hole. In a finished job, they're as many as the parts that
+    the debrief gives for "Knowing the answer".
 12. A review is free, and changes nothing.
+13. Giving up changes nothing in a review, except to add `Not needed.` to some rows.
 
 ## Other rules
 - Parts count before time, both for the player and for the mechanic.
 - A rattle gives only the material, and not the part.
-- A hint never puts a part back just to listen, so a move that does can have a negative choice.
+- A hint never puts a part back just to listen, so a move that does can have a negative choice. The
+  hint doesn't warn of that.
 - The outer covers clip on and have no screws, so every job needs at least one part off.
 - Every hole is as likely to be the empty one, whatever the machine looks like.
 - Only a part that lies directly on another can press on it, and that silences it for every motion.
@@ -50,7 +48,8 @@
   for trying a hole that's already ruled out.
 - An `off` row says `Not needed.`, after its other remarks, if I had already taken that part off in
   this job, or if the part is in the way of none of the holes that are possible when I ask. So an
-  earlier row can gain the remark as I learn more. Its choice, and any hint, make no difference.
+  earlier row can gain the remark as I learn more. From `give up` until `next`, the only possible hole
+  for this is the one that the debrief named. The row's choice, and any hint, make no difference.
 - A part is in the way of a hole if it covers the hole's part, or covers another part that's in the
   way. Pressing makes no difference, and the hole's own part isn't in the way.
 - A job counts toward the totals once it has a move, even if it's then given up or left by `next`.

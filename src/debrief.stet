@@ -7,7 +7,12 @@ import ./mechanic
 import ./narration
 import ./words { clock, hole_name, paragraph, part_name }
 
-pub fn report(played: Job) -> Text {
+// `hole` is the one that the text names.
+pub data Debrief { hole: HoleId, text: Text }
+
+pub fn report(played: Job) -> Debrief {
+  claim result.hole == played.answer()
+
   // The mechanic gets the same machine and answer, and none of what the player found out.
   claim before solve(job) {
     job.evidence.is_start_of(played.evidence.bench.machine)
@@ -26,7 +31,7 @@ pub fn report(played: Job) -> Text {
   machine = replay.evidence.bench.machine
   [hole] = replay.evidence.suspects else panic("fitting the screw leaves one suspect")
   loose = part_name(machine, machine.holes[hole].part)
-  """
+  text = """
     The screw came from hole {hole_name(machine, hole)}, in {loose}.
     Here's how a careful mechanic would have found it, without being told:
 
@@ -34,6 +39,7 @@ pub fn report(played: Job) -> Text {
 
     {comparison(played, replay.cost(), direct_cost(machine, hole))}
     """
+  Debrief { hole, text }
 }
 
 // Has the mechanic do the job, and returns each move with its reason and what came of it.

@@ -11,7 +11,7 @@ fn job_after(missing: HoleId, moves: [Move]) -> Job {
 
 test "the whole report" {
   played = job_after(belt_rock, [:take_off(hood), :fit(belt_rock), :put_on(hood)])
-  expect report(played) == """
+  expect report(played).text == """
     The screw came from hole E1, in E belt.
     Here's how a careful mechanic would have found it, without being told:
 
@@ -41,8 +41,8 @@ test "the whole report" {
 
 test "the mechanic starts afresh, whatever the player did" {
   opened = job_after(spring_tilt, [:take_off(hood), :take_off(lid), :take_off(cam)])
-  story = report(job_after(spring_tilt, [])).cut_text("You (unfinished)").0
-  expect story.contains("  close\n") and report(opened).starts_with(story)
+  story = report(job_after(spring_tilt, [])).text.cut_text("You (unfinished)").0
+  expect story.contains("  close\n") and report(opened).text.starts_with(story)
 }
 
 test "going straight to a hole takes off only what's in its way" {

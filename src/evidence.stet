@@ -52,3 +52,10 @@ pub fn Evidence.after(self, move: Move, outcome: Outcome) -> Evidence {
   next.record(move, outcome)
   next
 }
+
+// Returns what's known once somebody has said which hole is the empty one.
+pub fn Evidence.told(self, hole: HoleId) -> Evidence {
+  proved require @suspects.has(hole)
+
+  Evidence { ..self, suspects: [hole] }
+}

@@ -1,5 +1,5 @@
-// Tells the player's choices from their luck. It goes by the machine and the notes, and is never
-// given the hidden answer.
+// Tells the player's choices from their luck. It goes by what the player knows, and is never given
+// an answer that's still hidden.
 import unicode
 import ./bench { Move, nothing_holds_down }
 import ./evidence { Evidence }
@@ -23,8 +23,8 @@ data Row {
 pub type Review { par: Parts, rows: List<Row> }
 
 // Goes through a job's steps again, and judges each by what was known before it. Only whether a
-// removal was needed goes by `latest`, which is what's known after them all. `hinted` has the
-// positions of the steps that came after a hint.
+// removal was needed goes by `latest`, which is what's known by now. `hinted` has the positions
+// of the steps that came after a hint.
 pub fn Review.new(latest: Evidence, steps: [Step], hinted: Set<Size>) -> Review {
   claim result.adds_up()
 

@@ -567,7 +567,8 @@ test "a finished job has an unmarked removal for each part that knowing the answ
 
   marked = marked_removals(job)
   expect marked == spare_removals(job, job.evidence.suspects[0])
-  (_, some(score)) = debrief.report(job).cut_text("Knowing the answer") else panic("it has no row")
+  said = debrief.report(job).text
+  (_, some(score)) = said.cut_text("Knowing the answer") else panic("it has no row")
   expect score.words().first()?.to_int() == marked.count(is_marked => not is_marked)
 }
 

@@ -1,9 +1,10 @@
-// Proves that nothing the game says depends on the hidden answer, apart from what a move reveals.
-// Only the prover runs this.
+// Proves that nothing the game says depends on the hidden answer, apart from what a move reveals,
+// until the player gives up. Only the prover runs this.
 part of session
 
 // Says that two sessions have looked and sounded the same. Their empty holes may differ, and so may
-// their numbers, since a job could be built again from its number to find the answer.
+// their numbers, since a job could be built again from its number to find the answer. Once a job
+// has ended, its stage has the hole that the debrief named, so both players were told the same one.
 pub spec fn look_the_same(one: Session, other: Session) -> Bool {
   one.difficulty == other.difficulty
     and one.stage == other.stage

@@ -7,10 +7,14 @@ import ./command { Command }
 import ./debrief
 import ./factory { Difficulty }
 import ./job { Job, Step, steps_to_close }
+import ./machine { HoleId }
 import ./narration
 import ./review { Review, Totals }
 
-type Stage = working | job_ended | quit
+type Stage =
+  | working
+  | job_ended(HoleId)  // The debrief has named this hole.
+  | quit
 
 const what_next = "Type next for another job, or quit."
 
@@ -22,6 +26,8 @@ pub type Session {
   hinted: Set<Size> = Set(),    // This has how many steps the job had when each hint was given.
   earlier: Totals = Totals {},  // This sums the jobs before this one that had a move.
 }
+  // The hole that the player was told of is this job's empty one.
+  claim if @stage is :job_ended(named) { named == @job.answer() }
 
 pub fn Session.new(number: Int, difficulty: Difficulty) -> Session {
   Session { number, difficulty, job: factory.new_job(number, difficulty) }
@@ -41,18 +47,19 @@ fn Session.job_sheet(self) -> Text {
 fn Session.review(self) -> Review {
   spec machine = @job.evidence.bench.machine
 
-  // The review isn't given the answer, but it never calls a removal spare that the answer needed.
+  // The review never calls a removal spare that the answer needed.
   claim result.is_fair_to(machine, @job.answer())
 
   // Once a job is over, however it ended, the marks go by the real hole.
-  claim if @stage is :job_ended { result.is_exact_for(machine, @job.answer()) }
+  claim if @stage is :job_ended(_) { result.is_exact_for(machine, @job.answer()) }
 
   // Once the screw is in, the unmarked removals are as many as the debrief's "Knowing the answer".
   claim if @job.evidence.bench.is_screw_fitted {
     result.unmarked_removals() == machine.count_in_the_way(@job.answer())
   }
 
-  Review.new(@job.evidence, @job.steps, @hinted)
+  latest = if @stage is :job_ended(named) { @job.evidence.told(named) } else { @job.evidence }
+  Review.new(latest, @job.steps, @hinted)
 }
 
 // Returns the reply to a line, which is empty if the line was blank.
@@ -119,7 +126,8 @@ pub spec fn Session.obeys(self, before: Session, typed: Command) -> Bool {
       and every at: Size {
         @hinted.has(at) == (before.hinted.has(at) or at == before.job.steps.size)
       }
-    :give_up if is_working => identical(self, Session { ..before, stage: :job_ended })
+    :give_up if is_working =>
+      identical(self, Session { ..before, stage: :job_ended(before.job.answer()) })
     :next(_) => @stage is :working
       and @job.steps.is_empty()
       and @job.evidence.is_start_of(@job.evidence.bench.machine)
@@ -138,7 +146,7 @@ spec fn Session.continues(self, before: Session) -> Bool {
     and @job.answer() == before.job.answer()
     and identical(@hinted, before.hinted)
     and @earlier == before.earlier
-    and if @job.evidence.bench.is_finished() { @stage is :job_ended } else { @stage is :working }
+    and if @job.evidence.bench.is_finished() { @stage is :job_ended(_) } else { @stage is :working }
 }
 
 fn Session.make_move(edit self, move: Move) -> Text {
@@ -164,9 +172,10 @@ fn Session.progress(edit self) -> Text {
 }
 
 fn Session.end_job(edit self) -> Text {
-  @stage = :job_ended
+  report = debrief.report(@job)
+  @stage = :job_ended(report.hole)
   """
-    {debrief.report(@job)}
+    {report.text}
 
     {@review().summary(@earlier)}
     Type review to see each move.
