@@ -221,6 +221,10 @@ pub spec fn Review.is_fair_to(self, machine: Machine, hole: HoleId) -> Bool {
   }
 }
 
+pub spec fn Review.is_marked_by(self, latest: Evidence) -> Bool {
+  marks_spare_removals(@rows, latest)
+}
+
 // Says that the unmarked removals are exactly the first ones of parts in the way of this hole.
 pub spec fn Review.is_exact_for(self, machine: Machine, hole: HoleId) -> Bool {
   every at, row in @rows {

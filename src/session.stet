@@ -50,7 +50,9 @@ fn Session.review(self) -> Review {
   // The review never calls a removal spare that the answer needed.
   claim result.is_fair_to(machine, @job.answer())
 
-  // Once a job is over, however it ended, the marks go by the real hole.
+  // During a job, the marks go by what the player's moves have shown. Once it's over, however it
+  // ended, they go by the real hole.
+  claim if @stage is :working { result.is_marked_by(@job.evidence) }
   claim if @stage is :job_ended(_) { result.is_exact_for(machine, @job.answer()) }
 
   // Once the screw is in, the unmarked removals are as many as the debrief's "Knowing the answer".
