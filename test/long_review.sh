@@ -23,3 +23,10 @@ done > covers
 timeout 5 "$PROGRAM" --job 54 --difficulty hard < typed > out
 test "$(grep -cE '^(o(n|ff) [A-D]|tilt|rock|shake) +[-+0-9]' out)" = 1000
 grep -q '^This job: ' out
+
+# It has as long to do the same for a player who gives up first.
+{
+  sed '$d' typed
+  printf 'give up\nreview\n'
+} | timeout 5 "$PROGRAM" --job 54 --difficulty hard > out
+test "$(grep -cE '^(o(n|ff) [A-D]|tilt|rock|shake) +[-+0-9]' out)" = 1000
