@@ -62,8 +62,9 @@ with `off C`, its row would read:
 
     off C    +0.29   0.00      1.86  Better: rock. Not needed.
 
-A review never tells you more than your own moves have, even if you give up. So until you've found the
-hole, a part's first removal is marked only if it's in the way of none of the holes still possible.
+During a job, a review never tells you more than your own moves have. So until you've found the hole,
+a part's first removal is marked only if it's in the way of none of the holes still possible. If you
+give up, the debrief names the hole, and from then until `next` every spare removal is marked.
 
 ## What's proved
 **The machine** (src/bench.stet, src/job.stet)
@@ -104,12 +105,15 @@ hole, a part's first removal is marked only if it's in the way of none of the ho
 - A move's choice depends only on the move and the position before it, and the move that the hint
   suggests scores 0.00. That's proved of scoring one move. Going back through your moves, and giving
   each row its own score, is only tested.
-- A row is marked `Not needed.` just if it takes off a part that an earlier row took off, or one that's
-  in the way of no hole that's still possible. So a part in the way of the real hole is never marked
-  the first time that it comes off.
+- During a job, a row is marked `Not needed.` just if it takes off a part that an earlier row took off,
+  or one that's in the way of no hole that's still possible. So a part in the way of the real hole is
+  never marked the first time that it comes off.
+- Once a job is finished or given up, the unmarked `off` rows are exactly the first ones for parts in
+  the way of the real hole.
 - Once the screw is in, the unmarked removals are exactly as many as the parts for "Knowing the
   answer", which are those in the way of the real hole.
-- A review gives nothing away about the empty hole. It's one of the replies that "Nobody peeks" covers.
+- Until you give up, a review gives nothing away about the empty hole. It's one of the replies that
+  "Nobody peeks" covers.
 
 The proofs start once a line has been read as a command, and stop at the game's state. They show that
 a reply gives nothing away, but not that its words and pictures are right. They don't show that the
@@ -127,6 +131,7 @@ src/main.stet.
   compared on generated easy and medium jobs, and at the start of one hard job.
 - Which moves get a row in a review, their remarks other than `Not needed.`, and the sums over several
   jobs. A review of 1,000 moves in a hard job takes under five seconds.
+- Giving up changes nothing in a review, except to add `Not needed.` to some rows.
 - The time for "Knowing the answer", and that parts count for more than time.
 - Every hole is as likely to be the empty one, whatever the machine looks like. This is counted over
   5,000 jobs of each difficulty, so a slight bias could pass.
