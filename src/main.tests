@@ -41,6 +41,8 @@ test "a wrong option is refused" with scenarios {
       refused = run_command(arguments)
       expect refused.exit_code == 2 and refused.stdout == ""
     }
+
+    expect run_command("--difficulty silly").stderr.contains("difficulty")
   })
 }
 
@@ -51,4 +53,57 @@ test "the job in README.md" with scenarios {
     expect played.stdout.contains("You rock the coffee machine. THUD! Something rubber is loose.\n")
     expect played.stdout.contains("You beat the mechanic by 1 part.")
   })
+}
+
+const welcome: Str = embed "transcripts/welcome.txt"
+const refusals: Str = embed "transcripts/refusals.txt"
+const parts_off: Str = embed "transcripts/parts_off.txt"
+const putting_back: Str = embed "transcripts/putting_back.txt"
+const other_words: Str = embed "transcripts/other_words.txt"
+const mistyped: Str = embed "transcripts/mistyped.txt"
+const without_close: Str = embed "transcripts/without_close.txt"
+const last_number: Str = embed "transcripts/last_number.txt"
+
+// A transcript is all that a game prints after the welcome, with each typed line shown after "> ".
+fn expect_transcript(arguments: Str, transcript: Str) {
+  var input = "", stdout = "{welcome}"
+  for line in transcript.lines() {
+    if line.strip_prefix("> ") is some(typed) {
+      input.add("{typed}\n")
+    } else {
+      stdout.add("{line}\n")
+    }
+  }
+
+  with_game(() => {
+    expect run_command(arguments, input) == CommandResult { stdout }
+  })
+}
+
+test "a job with every kind of refusal" with scenarios {
+  expect_transcript("--job 5 --difficulty easy", refusals)
+}
+
+test "look and notes show the parts that are off" with scenarios {
+  expect_transcript("--job 2 --difficulty medium", parts_off)
+}
+
+test "hints put the loose part back, after the one under it" with scenarios {
+  expect_transcript("--job 5 --difficulty medium", putting_back)
+}
+
+test "a job played with the other words for commands" with scenarios {
+  expect_transcript("--job 5 --difficulty easy", other_words)
+}
+
+test "mistyped names change nothing, and no line is answered after quit" with scenarios {
+  expect_transcript("--job 5 --difficulty easy", mistyped)
+}
+
+test "a job can be finished without close" with scenarios {
+  expect_transcript("-j 2", without_close)
+}
+
+test "the job after the last number is the first" with scenarios {
+  expect_transcript("-j 9223372036854775807 -d easy", last_number)
 }
