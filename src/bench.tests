@@ -1,14 +1,4 @@
-import ./samples { bell, bell_shake, bell_tilt, belt, cam, cam_tilt, doorbell, gear, hood, lid }
-
-fn without(parts: [PartId]) -> Bench {
-  var bench = Bench.new(doorbell())
-  for part in parts {
-    expect bench.refusal(:take_off(part)) is none
-    bench.apply(:take_off(part), :no_screw_missing)
-  }
-
-  bench
-}
+import ./samples { bell, bell_shake, bell_tilt, belt, cam, cam_tilt, gear, hood, lid, without }
 
 test "a part comes off only after everything covering it" {
   expect without([]).refusal(:take_off(cam)) == :is_covered(cam)

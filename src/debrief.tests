@@ -1,13 +1,7 @@
-import ./bench { Move }
 import ./factory { Difficulty }
 import ./machine { PartId }
 import ./samples { bell, bell_shake, belt_rock, cam, doorbell, gear_tilt, hood, lid, spring_tilt }
-
-fn job_after(missing: HoleId, moves: [Move]) -> Job {
-  var job = Job.new(doorbell(), missing)
-  for move in moves { _ = job.play(move) }
-  job
-}
+import ./samples { job_after }
 
 test "the whole report" {
   played = job_after(belt_rock, [:take_off(hood), :fit(belt_rock), :put_on(hood)])
@@ -60,8 +54,11 @@ fn uncover(edit job: Job, part: PartId) {
   }
 }
 
-test "knowing the answer costs what it takes to play that way" (number: Int, level: Difficulty) {
-  machine = factory.new_job(number, level).evidence.bench.machine
+test "knowing the answer costs what it takes to play that way" (
+  number: Int,
+  difficulty: Difficulty,
+) {
+  machine = factory.new_job(number, difficulty).evidence.bench.machine
   for id, hole in machine.holes {
     var job = Job.new(machine, id)
     uncover(edit job, hole.part)

@@ -1,12 +1,5 @@
 import ./factory { Difficulty }
-import ./job { Job }
-import ./samples { bell, bell_shake, belt_rock, cam_tilt, doorbell, lid }
-
-fn without(parts: [PartId]) -> Bench {
-  var job = Job.new(doorbell(), cam_tilt)
-  for part in parts { _ = job.play(:take_off(part)) }
-  job.evidence.bench
-}
+import ./samples { bell, bell_shake, belt_rock, doorbell, lid, without }
 
 test "a closed machine" {
   expect side_view(without([])) == """
@@ -59,8 +52,8 @@ test "the chart of a few screws" {
     """
 }
 
-test "any machine is square, and has a mark for each press" (number: Int, level: Difficulty) {
-  bench = factory.new_job(number, level).evidence.bench
+test "any machine is square, and has a mark for each press" (number: Int, difficulty: Difficulty) {
+  bench = factory.new_job(number, difficulty).evidence.bench
   view = side_view(bench)
   for line in view.lines() {
     expect if line.starts_with(" ") { line.size < 77 } else { line.size == 77 }
@@ -72,9 +65,9 @@ test "any machine is square, and has a mark for each press" (number: Int, level:
 // The proofs are about the machine, and the player has only the picture, so these read it back.
 test "the picture shows where each part is, and what presses on it" (
   number: Int,
-  level: Difficulty,
+  difficulty: Difficulty,
 ) {
-  bench = factory.new_job(number, level).evidence.bench
+  bench = factory.new_job(number, difficulty).evidence.bench
   lines = side_view(bench).lines()
   for id, part in bench.machine.parts {
     Place { row, left, right } = part.place
@@ -91,8 +84,8 @@ test "the picture shows where each part is, and what presses on it" (
   }
 }
 
-test "the chart shows each screw's part, sound and motion" (number: Int, level: Difficulty) {
-  bench = factory.new_job(number, level).evidence.bench
+test "the chart shows each screw's part, sound and motion" (number: Int, difficulty: Difficulty) {
+  bench = factory.new_job(number, difficulty).evidence.bench
   machine = bench.machine
   rows = screw_chart(bench, machine.hole_ids()).lines()[1..].map(line => {
     line.split_text("  ").map(cell => "{cell.trim()}").filter(cell => not cell.is_empty())

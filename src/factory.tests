@@ -135,8 +135,11 @@ test "each row has a part that lies under two" (number: Int, difficulty: Difficu
   }
 }
 
-test "only a part that lies directly on another presses on it" (number: Int, level: Difficulty) {
-  machine = machine_for(number, level)
+test "only a part that lies directly on another presses on it" (
+  number: Int,
+  difficulty: Difficulty,
+) {
+  machine = machine_for(number, difficulty)
   for id, part in machine.parts {
     for presser in part.pressed_by {
       expect machine.covers(presser, id) and machine.parts[presser].place.row + 1 == part.place.row
@@ -144,8 +147,11 @@ test "only a part that lies directly on another presses on it" (number: Int, lev
   }
 }
 
-test "every part but a cover has screws, for different motions" (number: Int, level: Difficulty) {
-  machine = machine_for(number, level)
+test "every part but a cover has screws, for different motions" (
+  number: Int,
+  difficulty: Difficulty,
+) {
+  machine = machine_for(number, difficulty)
   for id, part in machine.parts {
     motions = machine.holes.filter(hole => hole.part == id).map(hole => hole.motion)
     expect motions.is_empty() == (part.place.row == 0)

@@ -1,14 +1,8 @@
 import ./factory { Difficulty }
 import ./job { Job }
 import ./machine { Machine }
-import ./samples { bell, bell_shake, belt_rock, cam, cam_tilt, doorbell, hood, lid, spring }
-import ./samples { every_move }
-
-fn evidence_after(missing: HoleId, moves: [Move]) -> Evidence {
-  var job = Job.new(doorbell(), missing)
-  for move in moves { _ = job.play(move) }
-  job.evidence
-}
+import ./playing { allowed_move }
+import ./samples { bell, bell_shake, belt_rock, cam, cam_tilt, hood, job_after, lid, spring }
 
 // Follows the suggestions until there are none, which has to finish the job.
 fn follow(edit job: Job) {
@@ -21,33 +15,32 @@ fn follow(edit job: Job) {
 }
 
 test "of two lids, it lifts the one that has more suspects under it" {
-  silent = evidence_after(belt_rock, [:listen(:tilt)])
+  silent = job_after(belt_rock, [:listen(:tilt)]).evidence
   expect suggest(silent) == :take_off(lid)
 }
 
 test "if the loose part is off, it goes back after what's under it, and the covers stay off" {
   var moves: List<Move> = [lid, hood, bell, cam, spring].map(part => Move.take_off(part))
-  expect suggest(evidence_after(bell_shake, moves)) == :put_on(spring)
+  expect suggest(job_after(bell_shake, moves).evidence) == :put_on(spring)
   moves.push(:put_on(spring))
-  expect suggest(evidence_after(bell_shake, moves)) == :put_on(bell)
+  expect suggest(job_after(bell_shake, moves).evidence) == :put_on(bell)
   moves.push(:put_on(bell))
-  expect suggest(evidence_after(bell_shake, moves)) == :fit(bell_shake)
+  expect suggest(job_after(bell_shake, moves).evidence) == :fit(bell_shake)
 }
 
 test "there's nothing to suggest once the job is done" {
   moves: List<Move> = [:take_off(lid), :take_off(hood), :fit(cam_tilt), :put_on(hood), :put_on(lid)]
-  expect suggest(evidence_after(cam_tilt, moves)) is none
+  expect suggest(job_after(cam_tilt, moves).evidence) is none
 }
 
-test "the suggestions finish the job from any mess" (number: Int, level: Difficulty, picks: [u8]) {
+test "the suggestions finish the job from any mess" (
+  number: Int,
+  difficulty: Difficulty,
+  picks: [u8],
+) {
   set_time_limit(120s)
-  var job = factory.new_job(number, level)
-  moves = every_move(job.evidence.bench.machine)
-  for pick in picks {
-    allowed = moves.filter(move => job.evidence.bench.refusal(move) is none)
-    _ = job.play(allowed[Int(pick) % allowed.size])
-  }
-
+  var job = factory.new_job(number, difficulty)
+  for pick in picks { _ = job.play(allowed_move(job.evidence.bench, pick)) }
   follow(edit job)
 }
 

@@ -1,7 +1,7 @@
 import ./factory { Difficulty }
 import ./job { Job }
 import ./mechanic
-import ./samples { every_move }
+import ./playing { allowed_move }
 
 // A slow model, from the definitions. For each possible hole, it makes these moves and then types
 // every hint, and it averages the scores.
@@ -18,21 +18,20 @@ fn played_out(job: Job, moves: [Move]) -> Parts {
   Parts.units((200 * total + count) / (2 * count))
 }
 
-type Picks = List<u8> where it.size <= 12
-type SmallLevel = Difficulty where it is not :hard
+// The model is slow, so it gets fewer moves and smaller machines than other tests do.
+type FewPicks = List<u8> where it.size <= 12
+type EasyOrMedium = Difficulty where it is not :hard
 
 // One planner is kept throughout, so this also tests that what it remembers stays true.
 test "forecasts and prospects are what playing out the hints gives" (
   number: Int,
-  level: SmallLevel,
-  picks: Picks,
+  difficulty: EasyOrMedium,
+  picks: FewPicks,
 ) {
   set_time_limit(120s)
-  var job = factory.new_job(number, level), planner = Planner.new()
+  var job = factory.new_job(number, difficulty), planner = Planner.new()
   for pick in picks {
-    allowed = every_move(job.evidence.bench.machine)
-      .filter(move => job.evidence.bench.refusal(move) is none)
-    move = allowed[Int(pick) % allowed.size]
+    move = allowed_move(job.evidence.bench, pick)
     expect prospect(edit planner, job.evidence, job.cost().parts, move) == played_out(job, [move])
     _ = job.play(move)
     expect forecast(edit planner, job.evidence, job.cost().parts) == played_out(job, [])

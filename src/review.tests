@@ -3,20 +3,9 @@ import ./factory { Difficulty }
 import ./job { Job }
 import ./machine { HoleId, PartId }
 import ./mechanic
-import ./samples { every_move }
+import ./playing { Picks, last_reply, review_after, type_lines, wander }
 import ./session { Session }
 import ./words { hole_name }
-
-fn replies(number: Int, difficulty: Difficulty, lines: [Str]) -> List<Text> {
-  var session = Session.new(number, difficulty)
-  lines.map(line => session.respond(line))
-}
-
-fn review_after(number: Int, difficulty: Difficulty, lines: [Str]) -> Text {
-  var session = Session.new(number, difficulty)
-  for line in lines { _ = session.respond(line) }
-  session.respond("review")
-}
 
 test "a poor bet that comes off" {
   lines = ["off B", "rock", "fit E1", "close"]
@@ -32,7 +21,7 @@ test "a poor bet that comes off" {
 }
 
 test "before any move there is just par, whose half is rounded up" {
-  expect replies(94, :easy, ["REVIEW"])[0] == """
+  expect last_reply(Session.new(94, :easy), ["REVIEW"]) == """
     Figures are parts taken off, so less is better.
     Move   Choice  Luck  Forecast
     start                    1.63
@@ -129,7 +118,7 @@ test "a hard job" {
 }
 
 test "the help lists review" {
-  help = replies(94, :easy, ["help"])[0]
+  help = last_reply(Session.new(94, :easy), ["help"])
   expect help.contains("close              put every part back, once the screw is in\n")
   expect help.contains("""
     hint               ask the mechanic, who knows only what you know
@@ -184,7 +173,7 @@ test "a finished job counts once, and one with only refused moves doesn't" {
 }
 
 test "a finished job's debrief has the summary" {
-  debrief = replies(5, :easy, ["off B", "rock", "fit E1", each("close", "on B")])[3]
+  debrief = last_reply(Session.new(5, :easy), ["off B", "rock", "fit E1", each("close", "on B")])
   expect debrief.ends_with("""
     You beat the mechanic by 1 part. Your hunch paid off!
 
@@ -198,7 +187,7 @@ test "a finished job's debrief has the summary" {
 test "giving up shows the summary too, with the totals" {
   two_jobs = ["hint", "rock", "off C", "give up", "next", "hint", "next"]
   lines = two_jobs[..] + ["off C", "hint", "next medium", "tilt", "give up"]
-  expect replies(5, :easy, lines)[lines.size - 1].ends_with("""
+  expect last_reply(Session.new(5, :easy), lines).ends_with("""
     Knowing the answer          2  6:20
 
     This job: par 3.33, choices 0.00, luck +0.22, 0 hinted.
@@ -368,7 +357,9 @@ test "giving up marks the removals that the answer didn't need" {
 }
 
 test "giving up leaves a needed removal unmarked, and giving up again changes nothing" {
-  said = replies(5, :easy, ["off C", "off B", "review", "give up", "review", "give up", "review"])
+  lines = ["off C", "off B", "review", "give up", "review", "give up", "review"]
+  var session = Session.new(5, :easy)
+  said = type_lines(edit session, lines)
   expect said[4] == """
     Figures are parts taken off, so less is better.
     Move   Choice  Luck  Forecast
@@ -410,7 +401,8 @@ test "after giving up, a needed part's second removal is still spare" {
 
 test "the remark waits again in the job after one that was given up" {
   lines = ["off A", "give up", "review", "next", "off C", "review", "give up", "review"]
-  said = replies(5, :easy, lines)
+  var session = Session.new(5, :easy)
+  said = type_lines(edit session, lines)
   expect said[2].contains("off A   +0.86  0.00      2.43  Better: rock. Not needed.\n")
   expect said[7] == """
     Figures are parts taken off, so less is better.
@@ -424,21 +416,10 @@ test "the remark waits again in the job after one that was given up" {
 }
 
 test "giving up with the screw in has nothing to add" {
-  said = replies(5, :easy, ["off A", "off B", "fit E1", "review", "give up", "review"])
+  var session = Session.new(5, :easy)
+  said = type_lines(edit session, ["off A", "off B", "fit E1", "review", "give up", "review"])
   expect said[3].contains("off A    +0.86   0.00      2.43  Better: rock. Not needed.\n")
   expect said[5] == said[3]
-}
-
-type Picks = List<u8> where it.size <= 16
-
-// Makes allowed moves, and stops early if they finish the job.
-fn wander(edit job: Job, picks: [u8]) {
-  for pick in picks {
-    bench = job.evidence.bench
-    if bench.is_finished() { return }
-    allowed = every_move(bench.machine).filter(move => bench.refusal(move) is none)
-    _ = job.play(allowed[Int(pick) % allowed.size])
-  }
 }
 
 fn review_of(job: Job) -> Review { Review.new(job.evidence, job.steps, Set()) }

@@ -3,8 +3,9 @@
 //     [ A lid      ][ B hood     ]      A presses on C, and B on E.
 //     [ C bell ][ D cam ][ E belt ]     D presses on F.
 //     [ F spring         ][ G gear ]
-import ./bench { Move }
-import ./machine { Hole, Machine, Material, Motion, Part, PartId, Place }
+import ./bench { Bench, Move }
+import ./job { Job }
+import ./machine { Hole, HoleId, Machine, Material, Motion, Part, PartId, Place }
 
 pub const lid = 0
 pub const hood = 1
@@ -48,8 +49,14 @@ pub fn doorbell() -> Machine {
   }
 }
 
-pub fn every_move(machine: Machine) -> List<Move> {
-  Motion.all.map(motion => Move.listen(motion))
-    + machine.part_ids().flat_map(part => [Move.take_off(part), Move.put_on(part)])
-    + machine.hole_ids().map(hole => Move.fit(hole))
+// Returns the doorbell's job, with this hole empty, after these moves.
+pub fn job_after(missing: HoleId, moves: [Move]) -> Job {
+  var job = Job.new(doorbell(), missing)
+  for move in moves { _ = job.play(move) }
+  job
+}
+
+// Returns the doorbell with these parts taken off, in this order.
+pub fn without(parts: [PartId]) -> Bench {
+  job_after(cam_tilt, parts.map(lifted => Move.take_off(lifted))).evidence.bench
 }

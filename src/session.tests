@@ -1,32 +1,25 @@
 import ./mechanic
-import ./samples { bell_shake, cam_tilt, doorbell, every_move }
+import ./playing { allowed_move, every_move, last_reply, type_lines }
+import ./samples { bell_shake, cam_tilt, doorbell }
 import ./words
 
-// Returns a session on the doorbell, after these lines.
-fn after(missing: Size, lines: [Str]) -> Session {
-  var session = Session { number: 1, difficulty: :easy, job: Job.new(doorbell(), missing) }
-  for line in lines { _ = session.respond(line) }
-  session
-}
-
-fn reply(missing: Size, earlier: [Str], line: Str) -> Text {
-  var session = after(missing, earlier)
-  session.respond(line)
+fn doorbell_game(missing: HoleId) -> Session {
+  Session { number: 1, difficulty: :easy, job: Job.new(doorbell(), missing) }
 }
 
 test "a rattle gives the sound, and not the part" {
-  expect reply(cam_tilt, [], "tilt")
+  expect last_reply(doorbell_game(cam_tilt), ["tilt"])
     == "You tilt the doorbell. CLACK! Something plastic is loose.\n[0 parts taken off, 0:10]"
 }
 
 test "taking a part off says what that changed" {
-  expect reply(cam_tilt, [], "off a") == """
+  expect last_reply(doorbell_game(cam_tilt), ["off a"]) == """
     You take off A lid. Nothing is missing from it.
     Now uncovered: C bell.
     No longer pressed: C bell.
     [1 part taken off, 0:30]
     """
-  expect reply(bell_shake, ["off a"], "off c") == """
+  expect last_reply(doorbell_game(bell_shake), ["off a", "off c"]) == """
     You take off C bell. Hole C2 is empty!
     Put the part back on, and then fit the screw.
     [2 parts taken off, 1:30]
@@ -35,20 +28,24 @@ test "taking a part off says what that changed" {
 
 test "the score counts a part each time that it comes off, and nothing that's free" {
   lines = ["off a", "hint", "look", "notes", "review", "help", "off d", "close", "kick", "", "on a"]
-  expect reply(cam_tilt, lines, "off a").ends_with("\n[2 parts taken off, 1:30]")
+  expect last_reply(doorbell_game(cam_tilt), lines + ["off a"])
+    .ends_with("\n[2 parts taken off, 1:30]")
 }
 
 test "a refusal says what's in the way" {
-  expect reply(cam_tilt, [], "off d") == "D cam is under A lid and B hood."
-  expect reply(cam_tilt, ["off a"], "off a") == "A lid is off the machine."
-  expect reply(cam_tilt, [], "on a") == "A lid is already in place."
-  expect reply(cam_tilt, ["off a", "off c"], "on a") == "C bell must go back before A lid."
-  expect reply(bell_shake, ["off a", "fit c2"], "fit c1").starts_with("The screw is already")
-  expect reply(cam_tilt, ["off a"], "close").starts_with("The screw is still on the bench.")
+  expect last_reply(doorbell_game(cam_tilt), ["off d"]) == "D cam is under A lid and B hood."
+  expect last_reply(doorbell_game(cam_tilt), ["off a", "off a"]) == "A lid is off the machine."
+  expect last_reply(doorbell_game(cam_tilt), ["on a"]) == "A lid is already in place."
+  expect last_reply(doorbell_game(cam_tilt), ["off a", "off c", "on a"])
+    == "C bell must go back before A lid."
+  expect last_reply(doorbell_game(bell_shake), ["off a", "fit c2", "fit c1"])
+    .starts_with("The screw is already")
+  expect last_reply(doorbell_game(cam_tilt), ["off a", "close"])
+    .starts_with("The screw is still on the bench.")
 }
 
 test "notes" {
-  expect reply(cam_tilt, ["rock", "tilt"], "notes") == """
+  expect last_reply(doorbell_game(cam_tilt), ["rock", "tilt", "notes"]) == """
     rock    Silence.
     tilt    CLACK! Something plastic is loose.
 
@@ -60,14 +57,16 @@ test "notes" {
 }
 
 test "the job ends when the screw is in and the last part is back" {
-  expect reply(bell_shake, ["off a", "fit c2"], each("close", "on a")).contains("the line starts")
-  expect not reply(bell_shake, ["off a"], "on a").contains("the line starts")
-  expect not reply(bell_shake, ["off a", "off b", "fit c2"], "on a").contains("the line starts")
+  expect last_reply(doorbell_game(bell_shake), ["off a", "fit c2", each("close", "on a")])
+    .contains("the line starts")
+  expect not last_reply(doorbell_game(bell_shake), ["off a", "on a"]).contains("the line starts")
+  expect not last_reply(doorbell_game(bell_shake), ["off a", "off b", "fit c2", "on a"])
+    .contains("the line starts")
 }
 
 // A player who types every hint, with each hole in turn as the answer.
 test "two jobs say the same until the machine itself tells them apart" {
-  var first = after(each(0..6), []), second = after(each(0..6), [])
+  var first = doorbell_game(each(0..6)), second = doorbell_game(each(0..6))
   for _ in 0..20 {
     for line in ["look", "notes", "hint", "review"] {
       expect first.respond(line) == second.respond(line)
@@ -84,22 +83,18 @@ test "two jobs say the same until the machine itself tells them apart" {
 
 // What a player types next: any line that names the machine's own parts and holes, one that's sure
 // to be allowed, or what the mechanic suggests.
-type Pick = any_line(u8) | allowed_move(u8) | suggestion
-type Picks = List<Pick> where it.size <= 24
+type Turn = any_line(u8) | allowed_move(u8) | suggestion
+type Turns = List<Turn> where it.size <= 24
 
-fn line_for(session: Session, pick: Pick) -> Text {
+fn line_for(session: Session, turn: Turn) -> Text {
   bench = session.job.evidence.bench
-  moves = every_move(bench.machine)
-  match pick {
+  match turn {
     :any_line(n) => {
       lines = ["notes", "hint", "review", "look", "close", "help", "kick"].map(line => "{line}")
-        + moves.map(move => narration.command_for(bench.machine, move))
+        + every_move(bench.machine).map(move => narration.command_for(bench.machine, move))
       lines[Int(n) % lines.size]
     }
-    :allowed_move(n) => {
-      allowed = moves.filter(move => bench.refusal(move) is none)
-      narration.command_for(bench.machine, allowed[Int(n) % allowed.size])
-    }
+    :allowed_move(n) => narration.command_for(bench.machine, allowed_move(bench, n))
     :suggestion => {
       move = mechanic.suggest(session.job.evidence) else return "close"
       narration.command_for(bench.machine, move)
@@ -112,7 +107,7 @@ fn line_for(session: Session, pick: Pick) -> Text {
 test "the holes that would have given the same replies are just the suspects" (
   number: Int,
   difficulty: Difficulty,
-  picks: Picks,
+  turns: Turns,
 ) {
   set_time_limit(120s)
   var real = Session.new(number, difficulty)
@@ -121,8 +116,8 @@ test "the holes that would have given the same replies are just the suspects" (
     .map(hole => (hole, Session { number, difficulty, job: Job.new(machine, hole) }))
   expect twins.all(((_, twin)) => twin.opening() == real.opening())
 
-  for pick in picks {
-    line = line_for(real, pick)
+  for turn in turns {
+    line = line_for(real, turn)
     said = real.respond(line)
     var matching = List<(Size, Session)>()
     for edit twin in twins {
@@ -135,18 +130,25 @@ test "the holes that would have given the same replies are just the suspects" (
 }
 
 test "giving up shows the answer, and the job can't be played after that" {
-  report = reply(cam_tilt, ["tilt"], "give up")
+  report = last_reply(doorbell_game(cam_tilt), ["tilt", "give up"])
   expect report.starts_with("The screw came from hole D1, in D cam.")
   expect report.contains("You (unfinished)") and not report.contains("You beat")
-  expect reply(cam_tilt, ["give up"], each("tilt", "off a", "close", "hint", "give up"))
+  line = each("tilt", "off a", "close", "hint", "give up")
+  expect last_reply(doorbell_game(cam_tilt), ["give up", line])
     == "This job is over. Type next for another job, or quit."
 }
 
 test "next starts the following job afresh, and keeps the difficulty unless it names one" {
-  earlier = after(cam_tilt, ["hint", "off a"]).review().totals()
-  expect after(cam_tilt, ["hint", "off a", "give up", "next"])
-    == Session { ..Session.new(2, :easy), earlier }
-  expect after(cam_tilt, ["next hard", "next"]) == Session.new(3, :hard)
+  var played = doorbell_game(cam_tilt)
+  _ = type_lines(edit played, ["hint", "off a"])
+  earlier = played.review().totals()
+  _ = type_lines(edit played, ["give up", "next"])
+  expect played == Session { ..Session.new(2, :easy), earlier }
+
+  var skipped = doorbell_game(cam_tilt)
+  _ = type_lines(edit skipped, ["next hard", "next"])
+  expect skipped == Session.new(3, :hard)
+
   var last = Session.new(Int.max_value(), :easy)
   expect last.respond("next").starts_with("Job {Int.min_value()} (easy)")
 }
