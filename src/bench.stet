@@ -121,27 +121,27 @@ spec fn Bench.is_exposed(self, part: PartId) -> Bool {
   }
 }
 
-// A part can be reached only when all that holds it down is off, and not just what covers it.
-pub proof fn nothing_holds_down(bench: Bench, top: PartId, part: PartId) {
-  require bench.machine.holds_down(top, part)
+// A part can be reached only when all that buries it is off, and not just what covers it.
+pub proof fn nothing_buries(bench: Bench, top: PartId, part: PartId) {
+  require bench.machine.buries(top, part)
   require bench.is_off[part] or bench.allows(:take_off(part))
   decreases part
   claim bench.is_off[top]
 
   prove every between in 0..part {
-    if bench.machine.holds_down(top, between) and bench.machine.covers(between, part) {
+    if bench.machine.buries(top, between) and bench.machine.covers(between, part) {
       bench.is_off[top]
     }
   } by {
-    nothing_holds_down(bench, top, between)
+    nothing_buries(bench, top, between)
   }
 }
 
-// Returns a part that can come off now, and is either this one or holds it down.
+// Returns a part that can come off now, and is either this one or buries it.
 pub spec fn Bench.first_to_lift(self, part: PartId) -> PartId {
   decreases part
   claim if part < @is_off.size and not @is_off[part] {
-    @is_exposed(result) and (result == part or @machine.holds_down(result, part))
+    @is_exposed(result) and (result == part or @machine.buries(result, part))
   }
 
   if part >= @is_off.size { return part }

@@ -64,10 +64,10 @@ pub fn Machine.covers(self, upper: PartId, lower: PartId) -> Bool {
 }
 
 // Returns the parts that can't come off until this one has, whether it covers them itself or not.
-pub fn Machine.parts_held_down_by(self, top: PartId) -> List<PartId> {
-  claim every part in result { @holds_down(top, part) }
+pub fn Machine.parts_buried_by(self, top: PartId) -> List<PartId> {
+  claim every part in result { @buries(top, part) }
   claim every part in 0..@parts.size {
-    if @holds_down(top, part) { result.has(part) }
+    if @buries(top, part) { result.has(part) }
   }
 
   var below = List<PartId>()
@@ -78,18 +78,18 @@ pub fn Machine.parts_held_down_by(self, top: PartId) -> List<PartId> {
   below
 }
 
-// Says that `top` covers `part`, or holds down something that does.
-pub spec fn Machine.holds_down(self, top: PartId, part: PartId) -> Bool {
+// Says that `top` covers `part`, or buries something that does.
+pub spec fn Machine.buries(self, top: PartId, part: PartId) -> Bool {
   decreases part
 
   top < part < @parts.size
     and (@covers(top, part)
-      or any between in 0..part { @holds_down(top, between) and @covers(between, part) })
+      or any between in 0..part { @buries(top, between) and @covers(between, part) })
 }
 
 // Says that a part has to come off before the screw can go in this hole.
 pub spec fn Machine.is_in_the_way(self, part: PartId, hole: HoleId) -> Bool {
-  hole < @holes.size and @holds_down(part, @holes[hole].part)
+  hole < @holes.size and @buries(part, @holes[hole].part)
 }
 
 pub spec fn Machine.count_in_the_way(self, hole: HoleId) -> Int {

@@ -20,7 +20,7 @@ fn play(options: Options) {
   io.write_stdout("{session.opening()}\n\n")
 
   var input = io.stdin()
-  while not session.is_over() {
+  while not session.has_quit() {
     line = input.read_line() else return
     reply = session.respond(line.utf8_lossy())
     if not reply.is_empty() { io.write_stdout("{reply}\n\n") }

@@ -6,7 +6,7 @@ import ./bench { Bench, Move, Outcome }
 import ./evidence { Evidence }
 import ./job { Cost, Job, cost_of }
 import ./machine { HoleId, Machine, Motion, PartId }
-import ./progress { distance, is_useful, tells_suspects_apart, useful_move_gets_closer }
+import ./termination { distance, is_useful, tells_suspects_apart, useful_move_gets_closer }
 
 // Returns the next move, or none if the job is done.
 pub fn suggest(evidence: Evidence) -> Move? {
@@ -111,7 +111,7 @@ fn rebuilding(evidence: Evidence) -> List<Move> {
     bench.is_off[part]
       and (bench.is_screw_fitted or evidence.suspects.any(hole => {
         loose = bench.machine.holes[hole].part
-        part == loose or bench.machine.parts_held_down_by(loose).has(part)
+        part == loose or bench.machine.parts_buried_by(loose).has(part)
       }))
   })
 
@@ -150,7 +150,7 @@ spec fn has_to_go_back(evidence: Evidence, part: PartId) -> Bool {
     and bench.is_off[part]
     and (bench.is_screw_fitted or any hole in evidence.suspects {
       part == bench.machine.holes[hole].part
-        or bench.machine.holds_down(bench.machine.holes[hole].part, part)
+        or bench.machine.buries(bench.machine.holes[hole].part, part)
     })
 }
 
@@ -203,11 +203,11 @@ fn searching(evidence: Evidence) -> List<Move> {
 // Returns the suspects that can't be reached until this part is off.
 pub fn suspects_under(evidence: Evidence, part: PartId) -> List<HoleId> {
   claim result == evidence.suspects.filter(
-    hole => evidence.bench.machine.holds_down(part, evidence.bench.machine.holes[hole].part)
+    hole => evidence.bench.machine.buries(part, evidence.bench.machine.holes[hole].part)
   )
 
   machine = evidence.bench.machine
-  below = machine.parts_held_down_by(part)
+  below = machine.parts_buried_by(part)
   evidence.suspects.filter(hole => below.has(machine.holes[hole].part))
 }
 

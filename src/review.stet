@@ -1,7 +1,7 @@
 // Tells the player's choices from their luck. It goes by what the player knows, and is never given
 // an answer that's still hidden.
 import unicode
-import ./bench { Move, nothing_holds_down }
+import ./bench { Move, nothing_buries }
 import ./evidence { Evidence }
 import ./job { Step }
 import ./machine { HoleId, Machine, PartId }
@@ -80,7 +80,7 @@ pub fn Review.new(latest: Evidence, steps: [Step], hinted: Set<Size>) -> Review 
         prove every part in 0..machine.parts.size {
           if machine.is_in_the_way(part, hole) { evidence.bench.is_off[part] }
         } by {
-          nothing_holds_down(evidence.bench, part, machine.holes[hole].part)
+          nothing_buries(evidence.bench, part, machine.holes[hole].part)
         }
       }
     }

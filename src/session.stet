@@ -33,7 +33,7 @@ pub fn Session.new(number: Int, difficulty: Difficulty) -> Session {
   Session { number, difficulty, job: factory.new_job(number, difficulty) }
 }
 
-pub fn Session.is_over(self) -> Bool { @stage is :quit }
+pub fn Session.has_quit(self) -> Bool { @stage is :quit }
 
 pub fn Session.opening(self) -> Text {
   "{narration.premise()}\n\n{narration.help()}\n\n{@job_sheet()}"

@@ -4,7 +4,7 @@ import ./bench { Move, Outcome }
 import ./evidence { Evidence }
 
 // Says that parts have to go back on, because the screw is in or a suspect's part is off.
-pub spec fn is_closing(evidence: Evidence) -> Bool {
+pub spec fn must_put_parts_back(evidence: Evidence) -> Bool {
   bench = evidence.bench
   bench.is_screw_fitted
     or any hole in evidence.suspects { bench.is_off[bench.machine.holes[hole].part] }
@@ -12,7 +12,7 @@ pub spec fn is_closing(evidence: Evidence) -> Bool {
 
 pub spec fn is_useful(evidence: Evidence, move: Move) -> Bool {
   bench = evidence.bench
-  is_closing(evidence) == (move is :put_on(_)) and match move {
+  must_put_parts_back(evidence) == (move is :put_on(_)) and match move {
     :listen(_) => tells_suspects_apart(evidence, move)
     :take_off(part) => every hole in evidence.suspects { bench.machine.holes[hole].part != part }
     :put_on(_) => true
@@ -35,7 +35,7 @@ pub spec fn distance(evidence: Evidence) -> Int {
   parts = evidence.bench.is_off.size
   off = evidence.bench.is_off.count_of(true)
   if evidence.bench.is_screw_fitted { return off }
-  evidence.suspects.size + 2 * parts + if is_closing(evidence) { off } else { -off }
+  evidence.suspects.size + 2 * parts + if must_put_parts_back(evidence) { off } else { -off }
 }
 
 pub proof fn useful_move_gets_closer(
