@@ -154,7 +154,9 @@ spec fn Session.continues(self, before: Session) -> Bool {
 fn Session.make_move(edit self, move: Move) -> Text {
   before = @job.evidence.bench
   outcome = @job.play(move) catch refusal { return narration.refusal_report(before, refusal) }
-  "{narration.step_report(before, Step { move, outcome }, @job.evidence.bench)}\n{@progress()}"
+  report = narration.step_report(before, Step { move, outcome }, @job.evidence.bench)
+  if @job.evidence.bench.is_finished() { return "{report}\n{@end_finished_job()}" }
+  "{report}\n[{narration.cost_summary(@job.cost())}]"
 }
 
 fn Session.close(edit self) -> Text {
@@ -164,12 +166,10 @@ fn Session.close(edit self) -> Text {
   }
 
   @job.reassemble()
-  "You put the parts back, from the bottom up.\n{@progress()}"
+  "You put the parts back, from the bottom up.\n{@end_finished_job()}"
 }
 
-// Returns the cost so far, and ends the job if it's done.
-fn Session.progress(edit self) -> Text {
-  if not @job.evidence.bench.is_finished() { return "[{narration.cost_summary(@job.cost())}]" }
+fn Session.end_finished_job(edit self) -> Text {
   "Nothing rattles, and the line starts up again.\n\n{@end_job()}"
 }
 
