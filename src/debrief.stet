@@ -80,7 +80,7 @@ fn direct_cost(machine: Machine, hole: HoleId) -> Cost {
   for at, part in machine.part_ids() {
     invariant total.parts == range_list(0, at).count(done => machine.is_in_the_way(done, hole))
 
-    if machine.parts_buried_by(part).has(machine.holes[hole].part) {
+    if machine.holes_under(part, [hole]).has(hole) {
       total = total.plus(cost_of(machine, :take_off(part))).plus(cost_of(machine, :put_on(part)))
     }
   }

@@ -43,7 +43,7 @@ fn contacts(bench: Bench, row: [PartId]) -> Text {
     part = bench.machine.parts[lower]
     for upper in bench.parts_over(lower) {
       place = bench.machine.parts[upper].place
-      if place.row + 1 != part.place.row { continue }
+      if not place.lies_on(part.place) { continue }
       mark = if part.pressed_by.has(upper) { "vvv" } else { " : " }
       line = line.pad_end(middle_of_overlap(place, part.place) - 1) + mark
     }

@@ -100,7 +100,7 @@ fn choose_motions(edit rng: Rng) -> List<Motion> {
 fn choose_pressers(edit rng: Rng, parts: [Part], place: Place) -> List<PartId> {
   var above = List<PartId>()
   for id, part in parts {
-    if part.place.row + 1 == place.row and part.place.covers(place) { above.push(id) }
+    if part.place.lies_on(place) { above.push(id) }
   }
 
   if rng.chance(0.7) { rng.sample(above, 1) } else { [] }

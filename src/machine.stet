@@ -49,7 +49,8 @@ pub fn Place.covers(self, lower: Place) -> Bool {
   @row < lower.row and @left < lower.right and lower.left < @right
 }
 
-fn Place.lies_on(self, lower: Place) -> Bool { @row + 1 == lower.row and @covers(lower) }
+// Returns whether this place covers `lower` from the row directly above it.
+pub fn Place.lies_on(self, lower: Place) -> Bool { @row + 1 == lower.row and @covers(lower) }
 
 pub fn Machine.covers(self, upper: PartId, lower: PartId) -> Bool {
   require upper < @parts.size and lower < @parts.size
@@ -85,6 +86,14 @@ pub spec fn Machine.buries(self, top: PartId, part: PartId) -> Bool {
   top < part < @parts.size
     and (@covers(top, part)
       or any between in 0..part { @buries(top, between) and @covers(between, part) })
+}
+
+// Returns those of these holes that a part is in the way of.
+pub fn Machine.holes_under(self, part: PartId, holes: [HoleId]) -> List<HoleId> {
+  claim result == holes.filter(hole => @is_in_the_way(part, hole))
+
+  below = @parts_buried_by(part)
+  holes.filter(hole => below.has(@holes[hole].part))
 }
 
 // Says that a part has to come off before the screw can go in this hole.

@@ -202,13 +202,9 @@ fn searching(evidence: Evidence) -> List<Move> {
 
 // Returns the suspects that can't be reached until this part is off.
 pub fn suspects_under(evidence: Evidence, part: PartId) -> List<HoleId> {
-  claim result == evidence.suspects.filter(
-    hole => evidence.bench.machine.buries(part, evidence.bench.machine.holes[hole].part)
-  )
+  claim result == evidence.suspects.filter(hole => evidence.bench.machine.is_in_the_way(part, hole))
 
-  machine = evidence.bench.machine
-  below = machine.parts_buried_by(part)
-  evidence.suspects.filter(hole => below.has(machine.holes[hole].part))
+  evidence.bench.machine.holes_under(part, evidence.suspects)
 }
 
 // Remembers the cost to finish from each position, by which parts are off and who the suspects are.
