@@ -28,7 +28,7 @@ pub fn reason(evidence: Evidence, move: Move) -> Text {
 
 fn reason_to_listen(evidence: Evidence, motion: Motion) -> Text {
   var meanings = List<Text>()
-  for branch in mechanic.branches(evidence, :listen(motion)) {
+  for branch in evidence.branches(:listen(motion)) {
     holes = hole_names(evidence.bench.machine, branch.suspects)
     if branch.outcome is :rattle(material) {
       meanings.push("A {material.sound} would mean {holes}.")
@@ -42,7 +42,7 @@ fn reason_to_listen(evidence: Evidence, motion: Motion) -> Text {
 
 fn reason_to_take_off(evidence: Evidence, part: PartId) -> Text {
   machine = evidence.bench.machine
-  blocked = mechanic.suspects_under(evidence, part).size
+  blocked = evidence.suspects_under(part).size
   total = evidence.suspects.size
   share = if total == 1 {
     "{hole_names(machine, evidence.suspects)}, the only hole left"

@@ -1,7 +1,7 @@
 // What a person at the bench knows: the machine as it stands, and the holes that could still be the
 // empty one. The hidden answer isn't here, so code that's given only an Evidence can't peek.
 import ./bench { Bench, Move, Outcome }
-import ./machine { HoleId, Machine }
+import ./machine { HoleId, Machine, PartId }
 
 pub type Evidence { pub readonly bench: Bench, pub readonly suspects: List<HoleId> }
   claim every hole in @suspects { hole < @bench.machine.holes.size }
@@ -58,4 +58,61 @@ pub fn Evidence.told(self, hole: HoleId) -> Evidence {
   proved require @suspects.has(hole)
 
   Evidence { ..self, suspects: [hole] }
+}
+
+// Returns the suspects that can't be reached until this part is off.
+pub fn Evidence.suspects_under(self, part: PartId) -> List<HoleId> {
+  claim result == @suspects.filter(hole => @bench.machine.is_in_the_way(part, hole))
+
+  @bench.machine.holes_under(part, @suspects)
+}
+
+// One thing that a move might reveal, and the suspects that would then be left.
+pub data Branch { outcome: Outcome, suspects: List<HoleId> }
+
+pub fn Evidence.branches(self, move: Move) -> List<Branch> {
+  claim are_branches_of(result, @bench, move, @suspects)
+  claim if result.size > 1 { @tells_suspects_apart(move) } by {
+    // The first suspects of two branches have different outcomes.
+    prove every branch in result {
+      @suspects.has(branch.suspects[0])
+        and @bench.outcome(move, branch.suspects[0]) == branch.outcome
+    }
+
+    prove result[0].outcome != result[1].outcome
+  }
+
+  var found = List<Branch>()
+  for done, hole in @suspects {
+    invariant are_branches_of(found, @bench, move, @suspects[..done])
+
+    outcome = @bench.outcome(move, hole)
+    if found.find_where(branch => branch.outcome == outcome) is some(at) {
+      found[at].suspects.push(hole)
+    } else {
+      found.push(Branch { outcome, suspects: [hole] })
+    }
+  }
+
+  found
+}
+
+// Says that the branches sort these holes by what the move would reveal, with one for each outcome.
+spec fn are_branches_of(found: [Branch], bench: Bench, move: Move, holes: [HoleId]) -> Bool {
+  (every branch in found {
+    not branch.suspects.is_empty()
+      and branch.suspects == holes.filter(hole => bench.outcome(move, hole) == branch.outcome)
+  })
+    and (every hole in holes {
+      any branch in found { branch.outcome == bench.outcome(move, hole) }
+    })
+    and every later in 0..found.size {
+      every earlier in 0..later { found[earlier].outcome != found[later].outcome }
+    }
+}
+
+pub spec fn Evidence.tells_suspects_apart(self, move: Move) -> Bool {
+  any one in @suspects {
+    any other in @suspects { @bench.outcome(move, one) != @bench.outcome(move, other) }
+  }
 }

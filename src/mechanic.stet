@@ -2,11 +2,11 @@
 // the others, so the best move is the one with the least cost, added up over all of them.
 part outlook
 
-import ./bench { Bench, Move, Outcome }
-import ./evidence { Evidence }
+import ./bench { Move, Outcome }
+import ./evidence { Branch, Evidence }
 import ./job { Cost, Job, cost_of }
 import ./machine { HoleId, Machine, Motion, PartId }
-import ./termination { distance, is_useful, tells_suspects_apart, useful_move_gets_closer }
+import ./termination { distance, is_useful, useful_move_gets_closer }
 
 // Returns the next move, or none if the job is done.
 pub fn suggest(evidence: Evidence) -> Move? {
@@ -38,50 +38,6 @@ pub fn follow_suggestions(edit job: Job) {
     outcome = job.play(move)
     proof useful_move_gets_closer(before, move, outcome, job.evidence)
   }
-}
-
-// One thing that a move might reveal, and the suspects that would then be left.
-pub data Branch { outcome: Outcome, suspects: List<HoleId> }
-
-pub fn branches(evidence: Evidence, move: Move) -> List<Branch> {
-  claim are_branches_of(result, evidence.bench, move, evidence.suspects)
-  claim if result.size > 1 { tells_suspects_apart(evidence, move) } by {
-    // The first suspects of two branches have different outcomes.
-    prove every branch in result {
-      evidence.suspects.has(branch.suspects[0])
-        and evidence.bench.outcome(move, branch.suspects[0]) == branch.outcome
-    }
-
-    prove result[0].outcome != result[1].outcome
-  }
-
-  var found = List<Branch>()
-  for done, hole in evidence.suspects {
-    invariant are_branches_of(found, evidence.bench, move, evidence.suspects[..done])
-
-    outcome = evidence.bench.outcome(move, hole)
-    if found.find_where(branch => branch.outcome == outcome) is some(at) {
-      found[at].suspects.push(hole)
-    } else {
-      found.push(Branch { outcome, suspects: [hole] })
-    }
-  }
-
-  found
-}
-
-// Says that the branches sort these holes by what the move would reveal, with one for each outcome.
-spec fn are_branches_of(found: [Branch], bench: Bench, move: Move, holes: [HoleId]) -> Bool {
-  (every branch in found {
-    not branch.suspects.is_empty()
-      and branch.suspects == holes.filter(hole => bench.outcome(move, hole) == branch.outcome)
-  })
-    and (every hole in holes {
-      any branch in found { branch.outcome == bench.outcome(move, hole) }
-    })
-    and every later in 0..found.size {
-      every earlier in 0..later { found[earlier].outcome != found[later].outcome }
-    }
 }
 
 // Returns the moves that are worth weighing. Each gets closer to the end, so a search can't loop.
@@ -164,7 +120,7 @@ fn searching(evidence: Evidence) -> List<Move> {
   for motion in Motion.all {
     invariant every move in moves { bench.allows(move) and is_useful(evidence, move) }
 
-    if branches(evidence, :listen(motion)).size > 1 { moves.push(:listen(motion)) }
+    if evidence.branches(:listen(motion)).size > 1 { moves.push(:listen(motion)) }
   }
 
   // Trying the holes in other orders could save a few seconds but never a part, and would
@@ -194,17 +150,10 @@ fn searching(evidence: Evidence) -> List<Move> {
 
     // A part's own holes can be tried without taking it off.
     if evidence.suspects.any(hole => bench.machine.holes[hole].part == part) { continue }
-    if not suspects_under(evidence, part).is_empty() { moves.push(:take_off(part)) }
+    if not evidence.suspects_under(part).is_empty() { moves.push(:take_off(part)) }
   }
 
   moves
-}
-
-// Returns the suspects that can't be reached until this part is off.
-pub fn suspects_under(evidence: Evidence, part: PartId) -> List<HoleId> {
-  claim result == evidence.suspects.filter(hole => evidence.bench.machine.is_in_the_way(part, hole))
-
-  evidence.bench.machine.holes_under(part, evidence.suspects)
 }
 
 // Remembers the cost to finish from each position, by which parts are off and who the suspects are.
@@ -240,7 +189,7 @@ fn Planner.cost_after(edit self, evidence: Evidence, move: Move) -> Cost {
   }
 
   var total = each_suspect.times(evidence.suspects.size)
-  ways = branches(evidence, move)
+  ways = evidence.branches(move)
   for at, branch in ways {
     invariant total.parts
       == own_removals(evidence, move)

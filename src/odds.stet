@@ -1,7 +1,7 @@
 // How many parts a job can be expected to take, going only by the evidence.
 import ./bench { Move }
 import ./evidence { Evidence }
-import ./mechanic { Planner, branches, removals_after, removals_left, removals_with, suggest }
+import ./mechanic { Planner, removals_after, removals_left, removals_with, suggest }
 
 // A number of parts, on average.
 pub type Parts = Decimal(2)
@@ -25,7 +25,7 @@ pub fn prospect(edit planner: Planner, evidence: Evidence, taken_off: Int, move:
 
   var total = if move is :take_off(_) { evidence.suspects.size } else { 0 }
   spec own = total
-  ways = branches(evidence, move)
+  ways = evidence.branches(move)
   for at, branch in ways {
     invariant total == own + ways[..at].sum(done => removals_after(evidence, move, done.outcome))
 

@@ -90,7 +90,7 @@ spec fn position_after(evidence: Evidence, move: Move, outcome: Outcome) -> Evid
 // A recursive spec can call code only through a function whose result is optional.
 fn known_moves(evidence: Evidence) -> List<Move>? { sensible_moves(evidence) }
 
-fn known_branches(evidence: Evidence, move: Move) -> List<Branch>? { branches(evidence, move) }
+fn known_branches(evidence: Evidence, move: Move) -> List<Branch>? { evidence.branches(move) }
 
 fn known_after(evidence: Evidence, move: Move, outcome: Outcome) -> Evidence? {
   proved require evidence.bench.allows(move)

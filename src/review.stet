@@ -5,7 +5,7 @@ import ./bench { Move, nothing_buries }
 import ./evidence { Evidence }
 import ./job { Step }
 import ./machine { HoleId, Machine, PartId }
-import ./mechanic { Planner, branches, suspects_under }
+import ./mechanic { Planner }
 import ./narration
 import ./odds { Parts, choice_of, forecast_of }
 
@@ -142,7 +142,7 @@ pub spec fn Review.adds_up(self) -> Bool {
 
 fn has_nothing_to_learn(evidence: Evidence, move: Move) -> Bool {
   match move {
-    :listen(_) => branches(evidence, move).size == 1
+    :listen(_) => evidence.branches(move).size == 1
     :fit(hole) => not evidence.suspects.has(hole)
     :take_off(_) | :put_on(_) => false
   }
@@ -152,7 +152,7 @@ fn has_nothing_to_learn(evidence: Evidence, move: Move) -> Bool {
 // any suspect might still be needed, and to say which way that falls would give the answer away.
 fn is_not_needed(latest: Evidence, earlier: [Row], move: Move) -> Bool {
   :take_off(part) = move else return false
-  earlier.any(row => row.move == move) or suspects_under(latest, part).is_empty()
+  earlier.any(row => row.move == move) or latest.suspects_under(part).is_empty()
 }
 
 // Says that a row is marked just if it takes off a part that has been off before, or one that's in

@@ -13,17 +13,10 @@ pub spec fn must_put_parts_back(evidence: Evidence) -> Bool {
 pub spec fn is_useful(evidence: Evidence, move: Move) -> Bool {
   bench = evidence.bench
   must_put_parts_back(evidence) == (move is :put_on(_)) and match move {
-    :listen(_) => tells_suspects_apart(evidence, move)
+    :listen(_) => evidence.tells_suspects_apart(move)
     :take_off(part) => every hole in evidence.suspects { bench.machine.holes[hole].part != part }
     :put_on(_) => true
     :fit(hole) => evidence.suspects.has(hole)
-  }
-}
-
-pub spec fn tells_suspects_apart(evidence: Evidence, move: Move) -> Bool {
-  bench = evidence.bench
-  any one in evidence.suspects {
-    any other in evidence.suspects { bench.outcome(move, one) != bench.outcome(move, other) }
   }
 }
 
