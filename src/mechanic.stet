@@ -21,8 +21,9 @@ pub fn suggest(evidence: Evidence) -> Move? {
   planner.best_move(evidence)
 }
 
-// Only the prover runs this. From wherever a player has got to, making each suggested move finishes
-// the job, in at most three moves for each part and one for each suspect.
+// From wherever a player has got to, making each suggested move finishes the job, in at most three
+// moves for each part and one for each suspect. This is here to prove that. Tests run it too, but
+// the game doesn't.
 pub fn follow_suggestions(edit job: Job) {
   spec start = old job.evidence
 
@@ -169,10 +170,30 @@ pub fn Planner.best_move(edit self, evidence: Evidence) -> Move? {
   claim if result is some(move) { evidence.bench.allows(move) and is_useful(evidence, move) }
   claim if result is some(move) { removals_with(evidence, move) == removals_left(evidence) }
 
+  @best_plan(evidence)?.move
+}
+
+// A move, and its cost with the best ones after it.
+data Plan { move: Move, cost: Cost }
+
+// Weighs the sensible moves, and returns the first of the cheapest, or none if the job is done.
+fn Planner.best_plan(edit self, evidence: Evidence) -> Plan? {
+  proved require @suits(evidence.bench.machine)
+  decreases (distance(evidence), 1)
+  claim @suits(evidence.bench.machine)
+  claim (result is none) == evidence.bench.is_finished()
+  claim if result is some(plan) {
+    evidence.bench.allows(plan.move)
+      and is_useful(evidence, plan.move)
+      and plan.cost.parts == removals_with(evidence, plan.move)
+      and plan.cost.parts == removals_left(evidence)
+  }
+
   moves = sensible_moves(evidence)
   proof least_is_least(evidence, moves)
   costs = moves.map(move => @cost_after(evidence, move))
-  moves[try costs.find_min_by(cost => cost)]
+  best = try costs.find_min_by(cost => cost)
+  Plan { move: moves[best], cost: costs[best] }
 }
 
 // Returns the cost of this move and the best ones after it, added up over the suspects.
@@ -206,7 +227,7 @@ fn Planner.cost_after(edit self, evidence: Evidence, move: Move) -> Cost {
 // Returns what following the suggestions costs until the screw is in, added up over the suspects.
 pub fn Planner.cost_to_fit(edit self, evidence: Evidence) -> Cost {
   proved require @suits(evidence.bench.machine)
-  decreases (distance(evidence), 1)
+  decreases (distance(evidence), 2)
   claim @suits(evidence.bench.machine)
   claim result.parts == removals_left(evidence)
 
@@ -214,10 +235,7 @@ pub fn Planner.cost_to_fit(edit self, evidence: Evidence) -> Cost {
   position = (evidence.bench.is_off, evidence.suspects)
   if @known.get(position) is some(cost) { return cost }
 
-  moves = sensible_moves(evidence)
-  proof least_is_least(evidence, moves)
-  cost = moves.map(move => @cost_after(evidence, move)).min()
-    else panic("there's always a way to get closer to a suspect")
+  cost = @best_plan(evidence)?.cost else panic("there's always a way to get closer to a suspect")
   @known[position] = cost
   cost
 }
