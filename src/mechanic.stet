@@ -1,6 +1,6 @@
 // The careful mechanic, who chooses a move from the evidence alone. Every suspect is as likely as
 // the others, so the best move is the one with the least cost, added up over all of them.
-part outlook
+part never_stuck, outlook
 
 import ./bench { Move, Outcome }
 import ./evidence { Branch, Evidence }
@@ -60,67 +60,44 @@ fn needs_rebuilding(evidence: Evidence) -> Bool {
 // Returns the move that puts back the lowest part that has to go on now, if there is one.
 fn rebuilding(evidence: Evidence) -> List<Move> {
   proved require needs_rebuilding(evidence)
-  claim result.is_empty() == evidence.bench.is_finished()
+  claim result.is_empty() == evidence.bench.is_finished() by { something_has_to_go_back(evidence) }
   claim every move in result { move is :put_on(_) and evidence.bench.allows(move) }
 
-  bench = evidence.bench
-  lowest = bench.machine.part_ids().last_where(part => {
-    bench.is_off[part]
-      and (bench.is_screw_fitted or evidence.suspects.any(hole => {
-        loose = bench.machine.holes[hole].part
-        part == loose or bench.machine.parts_buried_by(loose).has(part)
-      }))
-  })
+  for part in reverse 0..evidence.bench.is_off.size {
+    invariant every lower in part..evidence.bench.is_off.size {
+      not has_to_go_back(evidence, lower)
+    }
 
-  // Each part that has to go back was a candidate, so there's a lowest, and it has no gap under it.
-  prove every part in 0..bench.is_off.size {
-    if has_to_go_back(evidence, part) { lowest is some(found) and part <= found }
-  } by {
-    prove bench.machine.part_ids()[part] == part
-  }
-
-  prove if lowest is some(part) { has_to_go_back(evidence, part) }
-  prove if lowest is some(part) {
-    every lower in 0..bench.is_off.size {
-      if bench.machine.covers(part, lower) and bench.is_off[lower] {
-        has_to_go_back(evidence, lower)
-      }
+    if is_due_back(evidence, part) {
+      proof lowest_can_go_back(evidence, part)
+      return [:put_on(part)]
     }
   }
 
-  prove every hole in evidence.suspects {
-    if bench.is_off[bench.machine.holes[hole].part] {
-      has_to_go_back(evidence, bench.machine.holes[hole].part)
-    }
-  }
-
-  prove every part in 0..bench.is_off.size {
-    if bench.is_screw_fitted and bench.is_off[part] { has_to_go_back(evidence, part) }
-  }
-
-  if lowest is some(part) { [:put_on(part)] } else { [] }
+  []
 }
 
-spec fn has_to_go_back(evidence: Evidence, part: PartId) -> Bool {
+// Until the screw is in, only a suspect's own part goes back, and those that belong under it.
+fn is_due_back(evidence: Evidence, part: PartId) -> Bool {
+  claim result == has_to_go_back(evidence, part)
+
   bench = evidence.bench
-  part < bench.is_off.size
-    and bench.is_off[part]
-    and (bench.is_screw_fitted or any hole in evidence.suspects {
-      part == bench.machine.holes[hole].part
-        or bench.machine.buries(bench.machine.holes[hole].part, part)
-    })
+  bench.is_off[part]
+    and (bench.is_screw_fitted or evidence.suspects.any(hole => {
+      loose = bench.machine.holes[hole].part
+      part == loose or bench.machine.parts_buried_by(loose).has(part)
+    }))
 }
 
+// Returns the motions that could tell suspects apart, a suspect to try, and the parts to take off.
 fn searching(evidence: Evidence) -> List<Move> {
   proved require not needs_rebuilding(evidence)
-  claim not result.is_empty()
+  claim not result.is_empty() by { something_can_be_tried_or_lifted(evidence) }
   claim every move in result { evidence.bench.allows(move) and is_useful(evidence, move) }
 
   bench = evidence.bench
   var moves = List<Move>()
   for motion in Motion.all {
-    invariant every move in moves { bench.allows(move) and is_useful(evidence, move) }
-
     if evidence.branches(:listen(motion)).size > 1 { moves.push(:listen(motion)) }
   }
 
@@ -130,31 +107,26 @@ fn searching(evidence: Evidence) -> List<Move> {
     moves.push(:fit(hole))
   }
 
-  // If no suspect is within reach, the first one is buried, and the loop will come to `top`.
-  spec buried = bench.machine.holes[evidence.suspects[0]].part
-  spec top = bench.first_to_lift(buried)
-  prove if moves.is_empty() { bench.refusal(:fit(evidence.suspects[0])) is not none }
-  prove if moves.is_empty() { top != buried }
-  prove if moves.is_empty() {
-    every hole in evidence.suspects { bench.machine.holes[hole].part != top }
-  }
-
-  for at, part in bench.machine.part_ids() {
-    invariant every move in moves { bench.allows(move) and is_useful(evidence, move) }
-    invariant if moves.is_empty() {
-      at <= top
-        and top != buried
-        and every hole in evidence.suspects { bench.machine.holes[hole].part != top }
+  for part in 0..bench.is_off.size {
+    invariant every done in 0..part {
+      if leads_to_a_suspect(evidence, done) { not moves.is_empty() }
     }
 
-    if bench.refusal(:take_off(part)) is not none { continue }
-
-    // A part's own holes can be tried without taking it off.
-    if evidence.suspects.any(hole => bench.machine.holes[hole].part == part) { continue }
-    if not evidence.suspects_under(part).is_empty() { moves.push(:take_off(part)) }
+    if is_worth_lifting(evidence, part) { moves.push(:take_off(part)) }
   }
 
   moves
+}
+
+fn is_worth_lifting(evidence: Evidence, part: PartId) -> Bool {
+  claim result == leads_to_a_suspect(evidence, part)
+
+  bench = evidence.bench
+  if bench.refusal(:take_off(part)) is not none { return false }
+
+  // A part's own holes can be tried without taking it off.
+  if evidence.suspects.any(hole => bench.machine.holes[hole].part == part) { return false }
+  not evidence.suspects_under(part).is_empty()
 }
 
 // Remembers the cost to finish from each position, by which parts are off and who the suspects are.
