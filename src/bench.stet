@@ -122,7 +122,7 @@ spec fn Bench.is_exposed(self, part: PartId) -> Bool {
 }
 
 // A part can be reached only when all that buries it is off, and not just what covers it.
-pub proof fn nothing_buries(bench: Bench, top: PartId, part: PartId) {
+proof fn nothing_buries(bench: Bench, top: PartId, part: PartId) {
   require bench.machine.buries(top, part)
   require bench.is_off[part] or bench.allows(:take_off(part))
   decreases part
@@ -134,6 +134,14 @@ pub proof fn nothing_buries(bench: Bench, top: PartId, part: PartId) {
     }
   } by {
     nothing_buries(bench, top, between)
+  }
+}
+
+pub proof fn fitting_needs_a_clear_way(bench: Bench, hole: HoleId) {
+  claim every part in 0..bench.is_off.size {
+    if bench.allows(:fit(hole)) and bench.machine.is_in_the_way(part, hole) { bench.is_off[part] }
+  } by {
+    nothing_buries(bench, part, bench.machine.holes[hole].part)
   }
 }
 

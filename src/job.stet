@@ -1,5 +1,5 @@
 // One repair, from the leftover screw to the closed machine. Only this module holds the answer.
-import ./bench { Bench, Move, Outcome }
+import ./bench { Bench, Move, Outcome, fitting_needs_a_clear_way }
 import ./evidence { Evidence }
 import ./machine { HoleId, Machine, PartId }
 
@@ -30,6 +30,10 @@ pub fn cost_of(machine: Machine, move: Move) -> Cost {
 
 pub data Step { move: Move, outcome: Outcome }
 
+pub spec fn takes_off(steps: [Step], part: PartId) -> Bool {
+  steps.any(step => step.move == :take_off(part))
+}
+
 pub type Job {
   missing: HoleId,
   pub readonly evidence: Evidence,
@@ -41,6 +45,15 @@ pub type Job {
   claim @evidence.bench.is_screw_fitted == @steps.any(step => step.move == :fit(@missing))
   claim if @evidence.bench.is_screw_fitted {
     every hole in @evidence.suspects { hole == @missing }
+  }
+  // The steps have a removal of each part that's off, and of each that the screw had to get past.
+  claim every part, is_off in @evidence.bench.is_off {
+    if is_off { takes_off(@steps, part) }
+  }
+  claim every part in 0..@evidence.bench.machine.parts.size {
+    if @evidence.bench.is_screw_fitted and @evidence.bench.machine.is_in_the_way(part, @missing) {
+      takes_off(@steps, part)
+    }
   }
 
 pub fn Job.new(take machine: Machine, missing: HoleId) -> Job {
@@ -87,6 +100,7 @@ pub fn Job.play(edit self, move: Move) -> Outcome {
     == (old @evidence.bench.is_screw_fitted or (succeeds and move == :fit(@missing)))
 
   if @evidence.bench.refusal(move) is some(refusal) { fail refusal }
+  proof fitting_needs_a_clear_way(@evidence.bench, @missing)
   outcome = @evidence.bench.outcome(move, @missing)
   @evidence.record(move, outcome)
   @steps.push(Step { move, outcome })

@@ -1,15 +1,16 @@
 // Tells the player's choices from their luck. It goes by what the player knows, and is never given
 // an answer that's still hidden.
 import unicode
-import ./bench { Move, nothing_buries }
+import ./bench { Move }
 import ./evidence { Evidence }
 import ./job { Step }
-import ./machine { HoleId, Machine, PartId }
+import ./machine { Machine, PartId }
 import ./mechanic { Planner }
 import ./narration
 import ./odds { Parts, choice_of, forecast_of }
+import ./spare
 
-data Row {
+pub data Row {
   move: Move,
   choice: Parts,
   luck: Parts,
@@ -17,15 +18,14 @@ data Row {
   is_hinted: Bool,
   better: Move?,
   has_nothing_to_learn: Bool,
-  is_not_needed: Bool = false,
 }
 
-pub type Review { par: Parts, rows: List<Row> }
+pub type Scorecard { pub readonly par: Parts, pub readonly rows: List<Row> }
 
-// Goes through a job's steps again, and judges each by what was known before it. Only whether a
-// removal was needed goes by `latest`, which is what's known by now. `hinted` has the positions
-// of the steps that came after a hint.
-pub fn Review.new(latest: Evidence, steps: [Step], hinted: Set<Size>) -> Review {
+// Goes through a job's steps again, and judges each by what was known before it. `hinted` has the
+// positions of the steps that came after a hint.
+pub fn Scorecard.new(machine: Machine, steps: [Step], hinted: Set<Size>) -> Scorecard {
+  proved require not machine.holes.is_empty()
   claim result.adds_up()
 
   // Once the screw is in, nothing is left to chance.
@@ -33,24 +33,8 @@ pub fn Review.new(latest: Evidence, steps: [Step], hinted: Set<Size>) -> Review 
     result.last_forecast().units == 100 * steps.count(step => step.move is :take_off(_))
   }
 
-  claim marks_spare_removals(result.rows, latest)
-  claim every hole in latest.suspects { result.is_fair_to(latest.bench.machine, hole) }
+  claim lists_removals(result.rows, steps)
 
-  // If the only suspect has been tried, each part in its way has one unmarked removal.
-  claim every hole in latest.suspects {
-    if latest.suspects.all(other => other == hole) and steps.any(step => step.move == :fit(hole)) {
-      result.unmarked_removals() == latest.bench.machine.count_in_the_way(hole)
-    }
-  } by {
-    unmarked_are_in_the_way(result.rows, latest, hole)
-    count_same(
-      range_list(0, latest.bench.machine.parts.size),
-      part => latest.bench.machine.is_in_the_way(part, hole) and has_removal(result.rows, part),
-      part => latest.bench.machine.is_in_the_way(part, hole),
-    )
-  }
-
-  machine = latest.bench.machine
   var planner = Planner.new(), evidence = Evidence.new(machine), taken_off = 0
   par = odds.forecast(edit planner, evidence, taken_off)
   var rows = List<Row>()
@@ -59,42 +43,24 @@ pub fn Review.new(latest: Evidence, steps: [Step], hinted: Set<Size>) -> Review 
     invariant taken_off == steps[..at].count(done => done.move is :take_off(_))
     invariant evidence.bench.is_screw_fitted
       == steps[..at].any(done => done.outcome is :screw_fitted)
-    invariant Review { par, rows }.adds_up()
-    invariant Review { par, rows }.last_forecast().units == forecast_of(evidence, taken_off)
-    invariant marks_spare_removals(rows, latest)
-    invariant every part, is_off in evidence.bench.is_off {
-      if is_off { has_removal(rows, part) }
-    }
-
-    invariant every done in steps[..at] {
-      if done.move is :fit(hole) { clears_the_way(rows, machine, hole) }
-    }
+    invariant Scorecard { par, rows }.adds_up()
+    invariant Scorecard { par, rows }.last_forecast().units == forecast_of(evidence, taken_off)
+    invariant lists_removals(rows, steps[..at])
 
     Step { move, outcome } = step
     if not evidence.could_record(move, outcome) {
       panic("the steps come from a job on this machine")
     }
 
-    prove if move is :fit(hole) { clears_the_way(rows, machine, hole) } by {
-      if move is :fit(hole) {
-        prove every part in 0..machine.parts.size {
-          if machine.is_in_the_way(part, hole) { evidence.bench.is_off[part] }
-        } by {
-          nothing_buries(evidence.bench, part, machine.holes[hole].part)
-        }
-      }
-    }
-
     before = copy evidence
     evidence.record(move, outcome)
     if move is :put_on(_) and before.bench.is_screw_fitted { continue }
 
-    row = judge(edit planner, before, taken_off, move, evidence, hinted.has(at))
-    rows.push(Row { ..row, is_not_needed: is_not_needed(latest, rows, move) })
+    rows.push(judge(edit planner, before, taken_off, move, evidence, hinted.has(at)))
     if move is :take_off(_) { taken_off += 1 }
   }
 
-  Review { par, rows }
+  Scorecard { par, rows }
 }
 
 // Returns the row for a move. `taken_off` counts the removals before it.
@@ -132,12 +98,23 @@ fn judge(
   }
 }
 
-pub spec fn Review.last_forecast(self) -> Parts { @rows.last()?.forecast else @par }
+pub spec fn Scorecard.last_forecast(self) -> Parts { @rows.last()?.forecast else @par }
 
 // Says that par plus choices plus luck is exactly the last forecast.
-pub spec fn Review.adds_up(self) -> Bool {
+pub spec fn Scorecard.adds_up(self) -> Bool {
   @par.units + @rows.sum(row => row.choice.units) + @rows.sum(row => row.luck.units)
     == @last_forecast().units
+}
+
+// Says that each part that came off has a row.
+spec fn lists_removals(rows: [Row], steps: [Step]) -> Bool {
+  every step in steps {
+    if step.move is :take_off(part) { has_removal(rows, part) }
+  }
+}
+
+pub spec fn has_removal(rows: [Row], part: PartId) -> Bool {
+  rows.any(row => row.move == :take_off(part))
 }
 
 fn has_nothing_to_learn(evidence: Evidence, move: Move) -> Bool {
@@ -148,121 +125,45 @@ fn has_nothing_to_learn(evidence: Evidence, move: Move) -> Bool {
   }
 }
 
-// Returns whether a move is a removal that's known to have been spare. A part that's in the way of
-// any suspect might still be needed, and to say which way that falls would give the answer away.
-fn is_not_needed(latest: Evidence, earlier: [Row], move: Move) -> Bool {
-  :take_off(part) = move else return false
-  earlier.any(row => row.move == move) or latest.suspects_under(part).is_empty()
+// `marks` has whether each of the card's rows says "Not needed."
+pub type Review { pub readonly card: Scorecard, pub readonly marks: List<Bool> }
+  claim @marks.size == @card.rows.size
+
+// Only the marks go by `latest`, which is what's known by now.
+pub fn Review.new(take card: Scorecard, latest: Evidence) -> Review {
+  claim result.card == old card
+  claim spare.marks_spare_removals(result.marks, result.card.rows, latest)
+
+  marks = spare.mark(card.rows, latest)
+  Review { card, marks }
 }
-
-// Says that a row is marked just if it takes off a part that has been off before, or one that's in
-// the way of no suspect.
-spec fn marks_spare_removals(rows: [Row], latest: Evidence) -> Bool {
-  every at, row in rows {
-    row.is_not_needed
-      == (row.move is :take_off(part)
-        and (has_removal(rows[..at], part)
-          or every hole in latest.suspects { not latest.bench.machine.is_in_the_way(part, hole) }))
-  }
-}
-
-spec fn has_removal(rows: [Row], part: PartId) -> Bool {
-  rows.any(row => row.move == :take_off(part))
-}
-
-spec fn clears_the_way(rows: [Row], machine: Machine, hole: HoleId) -> Bool {
-  every part in 0..machine.parts.size {
-    if machine.is_in_the_way(part, hole) { has_removal(rows, part) }
-  }
-}
-
-spec fn count_unmarked(rows: [Row]) -> Int {
-  rows.count(row => row.move is :take_off(_) and not row.is_not_needed)
-}
-
-// With one suspect left, there's an unmarked removal for each part in its way that has come off.
-proof fn unmarked_are_in_the_way(rows: [Row], latest: Evidence, hole: HoleId) {
-  spec machine = latest.bench.machine
-  spec parts = range_list(0, machine.parts.size)
-
-  require marks_spare_removals(rows, latest)
-  require latest.suspects.has(hole)
-  require every suspect in latest.suspects { suspect == hole }
-
-  claim count_unmarked(rows)
-    == parts.count(part => machine.is_in_the_way(part, hole) and has_removal(rows, part))
-
-  last = rows.last() else return
-  earlier = rows[..rows.size - 1]
-  unmarked_are_in_the_way(earlier, latest, hole)
-  if last.move is :take_off(lifted) and not last.is_not_needed {
-    count_differs_at(
-      parts,
-      lifted,
-      part => machine.is_in_the_way(part, hole) and has_removal(rows, part),
-      part => machine.is_in_the_way(part, hole) and has_removal(earlier, part),
-    )
-  } else {
-    count_same(
-      parts,
-      part => machine.is_in_the_way(part, hole) and has_removal(rows, part),
-      part => machine.is_in_the_way(part, hole) and has_removal(earlier, part),
-    )
-  }
-}
-
-// Says that only removals are marked, and never the first one of a part in the way of this hole.
-pub spec fn Review.is_fair_to(self, machine: Machine, hole: HoleId) -> Bool {
-  every at, row in @rows {
-    if row.is_not_needed {
-      row.move is :take_off(part)
-        and (has_removal(@rows[..at], part) or not machine.is_in_the_way(part, hole))
-    }
-  }
-}
-
-pub spec fn Review.is_marked_by(self, latest: Evidence) -> Bool {
-  marks_spare_removals(@rows, latest)
-}
-
-// Says that the unmarked removals are exactly the first ones of parts in the way of this hole.
-pub spec fn Review.is_exact_for(self, machine: Machine, hole: HoleId) -> Bool {
-  every at, row in @rows {
-    if row.move is :take_off(part) {
-      (not row.is_not_needed)
-        == (machine.is_in_the_way(part, hole) and not has_removal(@rows[..at], part))
-    }
-  }
-}
-
-pub spec fn Review.unmarked_removals(self) -> Int { count_unmarked(@rows) }
 
 pub fn Review.report(self, machine: Machine, earlier: Totals) -> Text {
   var cells: List<List<Text>> = [
     ["Move", "Choice", "Luck", "Forecast"],
-    ["start", "", "", "{@par}"],
+    ["start", "", "", "{@card.par}"],
   ]
-  for row in @rows {
+  for at, row in @card.rows {
     command = narration.command_for(machine, row.move)
     cells.push([
       command,
       signed(row.choice),
       signed(row.luck),
       "{row.forecast}",
-      remarks(machine, row),
+      remarks(machine, row, @marks[at]),
     ])
   }
 
   columns = unicode.format_table(cells, [:left, :right, :right, :right])
-  "Figures are parts taken off, so less is better.\n{columns}{@summary(earlier)}"
+  "Figures are parts taken off, so less is better.\n{columns}{summary(@card, earlier)}"
 }
 
-fn remarks(machine: Machine, row: Row) -> Text {
+fn remarks(machine: Machine, row: Row, is_not_needed: Bool) -> Text {
   var said = List<Text>()
   if row.is_hinted { said.push("Hinted.") }
   if row.better is some(move) { said.push("Better: {narration.command_for(machine, move)}.") }
   if row.has_nothing_to_learn { said.push("Nothing to learn.") }
-  if row.is_not_needed { said.push("Not needed.") }
+  if is_not_needed { said.push("Not needed.") }
   said.join(" ")
 }
 
@@ -285,7 +186,7 @@ pub fn Totals.plus(self, other: Totals) -> Totals {
   }
 }
 
-pub fn Review.totals(self) -> Totals {
+pub fn Scorecard.totals(self) -> Totals {
   claim if @adds_up() {
     result.par.units + result.choices.units + result.luck.units == @last_forecast().units
   }
@@ -299,12 +200,12 @@ pub fn Review.totals(self) -> Totals {
   }
 }
 
-pub fn Review.summary(self, earlier: Totals) -> Text {
-  this_job = "This job: {figures(@totals())}"
+pub fn summary(card: Scorecard, earlier: Totals) -> Text {
+  this_job = "This job: {figures(card.totals())}"
   if earlier.jobs == 0 { return this_job }
 
   // A job's first move always has a row.
-  so_far = if @rows.is_empty() { earlier } else { earlier.plus(@totals()) }
+  so_far = if card.rows.is_empty() { earlier } else { earlier.plus(card.totals()) }
   "{this_job}\nSo far, {so_far.jobs.with_noun("job", "jobs")}: {figures(so_far)}"
 }
 

@@ -422,7 +422,9 @@ test "giving up with the screw in has nothing to add" {
   expect said[5] == said[3]
 }
 
-fn review_of(job: Job) -> Review { Review.new(job.evidence, job.steps, Set()) }
+fn card_of(job: Job) -> Scorecard { Scorecard.new(job.evidence.bench.machine, job.steps, Set()) }
+
+fn review_of(job: Job) -> Review { Review.new(card_of(job), job.evidence) }
 
 test "from any mess the hints score nothing, and the figures add up to the parts taken off" (
   number: Int,
@@ -432,18 +434,17 @@ test "from any mess the hints score nothing, and the figures add up to the parts
   set_time_limit(120s)
   var job = factory.new_job(number, difficulty)
   wander(edit job, picks)
-  own_rows = review_of(job).rows
+  earlier = review_of(job)
+  own_rows = earlier.card.rows
   mechanic.follow_suggestions(edit job)
 
-  review = review_of(job)
-  for at, row in own_rows {
-    // Later moves can show that a removal wasn't needed, and change nothing else about a row.
-    later = review.rows[at]
-    expect later == Row { ..row, is_not_needed: row.is_not_needed or later.is_not_needed }
-  }
+  // Later moves can show that a removal wasn't needed, and change nothing else about a row.
+  Review { card, marks } = review_of(job)
+  expect card.rows[..own_rows.size] == own_rows
+  for at, was_marked in earlier.marks { expect marks[at] or not was_marked }
 
-  expect review.rows[own_rows.size..].all(row => row.choice == 0 and not row.has_nothing_to_learn)
-  totals = review.totals()
+  expect card.rows[own_rows.size..].all(row => row.choice == 0 and not row.has_nothing_to_learn)
+  totals = card.totals()
   expect totals.par + totals.choices + totals.luck == Parts(job.cost().parts)
 }
 
@@ -455,7 +456,7 @@ test "a better move is the hint that was on offer" (
   set_time_limit(120s)
   var job = factory.new_job(number, difficulty), replay = job.restarted()
   wander(edit job, picks)
-  for row in review_of(job).rows {
+  for row in card_of(job).rows {
     // Skip the steps that have no row.
     while job.steps[replay.steps.size].move != row.move {
       _ = replay.play(job.steps[replay.steps.size].move)
@@ -481,7 +482,7 @@ test "a move's choice is the same however it turns out" (number: Int, picks: Pic
 
     if twin.steps != job.steps[..job.steps.size - 1] { continue }
     _ = twin.play(job.steps[job.steps.size - 1].move)
-    choices.add(review_of(twin).rows.last()?.choice)
+    choices.add(card_of(twin).rows.last()?.choice)
   }
 
   expect choices.size == 1

@@ -9,7 +9,8 @@ import ./factory { Difficulty }
 import ./job { Job, Step, steps_to_close }
 import ./machine { HoleId }
 import ./narration
-import ./review { Review, Totals }
+import ./review { Review, Scorecard, Totals }
+import ./spare { are_exact_for, count_unmarked, marks_spare_removals }
 
 type Stage =
   | working
@@ -44,24 +45,35 @@ fn Session.job_sheet(self) -> Text {
   "Job {@number} ({@difficulty.name}): a {bench.machine.name}\n\n{narration.overview(bench)}"
 }
 
+fn Session.scorecard(self) -> Scorecard {
+  Scorecard.new(@job.evidence.bench.machine, @job.steps, @hinted)
+}
+
 fn Session.review(self) -> Review {
   spec machine = @job.evidence.bench.machine
 
-  // The review never calls a removal spare that the answer needed.
-  claim result.is_fair_to(machine, @job.answer())
-
-  // During a job, the marks go by what the player's moves have shown. Once it's over, however it
-  // ended, they go by the real hole.
-  claim if @stage is :working { result.is_marked_by(@job.evidence) }
-  claim if @stage is :job_ended(_) { result.is_exact_for(machine, @job.answer()) }
+  // Once a job is over, however it ended, the marks go by the real hole. Until then, they go by
+  // what the player's moves have shown.
+  claim if @stage is :job_ended(_) {
+    are_exact_for(result.marks, result.card.rows, machine, @job.answer())
+  } else {
+    marks_spare_removals(result.marks, result.card.rows, @job.evidence)
+  }
 
   // Once the screw is in, the unmarked removals are as many as the debrief's "Knowing the answer".
   claim if @job.evidence.bench.is_screw_fitted {
-    result.unmarked_removals() == machine.count_in_the_way(@job.answer())
+    count_unmarked(result.marks, result.card.rows) == machine.count_in_the_way(@job.answer())
+  } by {
+    spare.one_unmarked_for_each_in_the_way(
+      result.marks,
+      result.card.rows,
+      @job.evidence,
+      @job.answer(),
+    )
   }
 
   latest = if @stage is :job_ended(named) { @job.evidence.told(named) } else { @job.evidence }
-  Review.new(latest, @job.steps, @hinted)
+  Review.new(@scorecard(), latest)
 }
 
 // Returns the reply to a line, which is empty if the line was blank.
@@ -92,7 +104,7 @@ pub fn Session.respond(edit self, line: Str) -> Text {
     :review => @review().report(@job.evidence.bench.machine, @earlier)
     :give_up => @end_job()
     :next(difficulty) => {
-      earlier = if @job.steps.is_empty() { @earlier } else { @earlier.plus(@review().totals()) }
+      earlier = if @job.steps.is_empty() { @earlier } else { @earlier.plus(@scorecard().totals()) }
 
       // The job after the last number is the first.
       self = Session { ..Session.new(@number +% 1, difficulty else @difficulty), earlier }
@@ -179,7 +191,7 @@ fn Session.end_job(edit self) -> Text {
   """
     {report.text}
 
-    {@review().summary(@earlier)}
+    {review.summary(@scorecard(), @earlier)}
     Type review to see each move.
 
     {what_next}
