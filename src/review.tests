@@ -444,7 +444,7 @@ test "from any mess the hints score nothing, and the figures add up to the parts
   for at, was_marked in earlier.marks { expect marks[at] or not was_marked }
 
   expect card.rows[own_rows.size..].all(row => row.choice == 0 and not row.has_nothing_to_learn)
-  totals = card.totals()
+  totals = Totals.for_job(card)
   expect totals.par + totals.choices + totals.luck == Parts(job.cost().parts)
 }
 

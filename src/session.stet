@@ -9,8 +9,10 @@ import ./factory { Difficulty }
 import ./job { Job, Step, steps_to_close }
 import ./machine { HoleId }
 import ./narration
-import ./review { Review, Scorecard, Totals }
+import ./review { Review }
+import ./scorecard { Scorecard }
 import ./spare { are_exact_for, count_unmarked, marks_spare_removals }
+import ./totals { Totals }
 
 type Stage =
   | working
@@ -104,7 +106,11 @@ pub fn Session.respond(edit self, line: Str) -> Text {
     :review => @review().report(@job.evidence.bench.machine, @earlier)
     :give_up => @end_job()
     :next(difficulty) => {
-      earlier = if @job.steps.is_empty() { @earlier } else { @earlier.plus(@scorecard().totals()) }
+      earlier = if @job.steps.is_empty() {
+        @earlier
+      } else {
+        @earlier.plus(Totals.for_job(@scorecard()))
+      }
 
       // The job after the last number is the first.
       self = Session { ..Session.new(@number +% 1, difficulty else @difficulty), earlier }

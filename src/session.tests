@@ -141,7 +141,7 @@ test "giving up shows the answer, and the job can't be played after that" {
 test "next starts the following job afresh, and keeps the difficulty unless it names one" {
   var played = doorbell_game(cam_tilt)
   _ = type_lines(edit played, ["hint", "off a"])
-  earlier = played.scorecard().totals()
+  earlier = Totals.for_job(played.scorecard())
   _ = type_lines(edit played, ["give up", "next"])
   expect played == Session { ..Session.new(2, :easy), earlier }
 

@@ -3,7 +3,7 @@
 import ./bench { Move }
 import ./evidence { Evidence }
 import ./machine { HoleId, Machine }
-import ./review { Row, has_removal }
+import ./scorecard { Row, has_removal }
 
 // Returns whether each row gets the remark, going by what's known by now.
 pub fn mark(rows: [Row], latest: Evidence) -> List<Bool> {
