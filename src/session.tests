@@ -44,6 +44,15 @@ test "a refusal says what's in the way" {
     .starts_with("The screw is still on the bench.")
 }
 
+test "the help says what close, hint and review do" {
+  help = last_reply(Session.new(94, :easy), ["help"])
+  expect help.contains("close              put every part back, once the screw is in\n")
+  expect help.contains("""
+    hint               ask the mechanic, who knows only what you know
+    review             see which of your moves were good, and which were lucky
+    """)
+}
+
 test "notes" {
   expect last_reply(doorbell_game(cam_tilt), ["rock", "tilt", "notes"]) == """
     rock    Silence.
