@@ -3,6 +3,8 @@ import ./bench { Bench, Move }
 import ./factory { Difficulty }
 import ./job { Job }
 import ./machine { Machine, Motion }
+import ./review { Review }
+import ./scorecard { Scorecard }
 import ./session { Session }
 
 pub fn every_move(machine: Machine) -> List<Move> {
@@ -25,6 +27,11 @@ pub fn wander(edit job: Job, picks: [u8]) {
     if job.evidence.bench.is_finished() { return }
     _ = job.play(allowed_move(job.evidence.bench, pick))
   }
+}
+
+// Returns the review of a job that's had no hints, and hasn't been given up.
+pub fn review_of(job: Job) -> Review {
+  Review.new(Scorecard.new(job.evidence.bench.machine, job.steps, Set()), job.evidence)
 }
 
 // Returns the reply to each line.
