@@ -3,6 +3,7 @@ import ./job { Job }
 import ./mechanic
 import ./playing { Picks, last_reply, review_after, review_of, wander }
 import ./session { Session }
+import ./totals { Totals }
 
 // The figures
 
@@ -116,9 +117,10 @@ test "from any mess the hints score nothing, and the figures add up to the parts
   mechanic.follow_suggestions(edit job)
 
   // Later moves can show that a removal wasn't needed, and change nothing else about a row.
-  Review { card, marks } = review_of(job)
+  later = review_of(job)
+  card = later.card
   expect card.rows[..own_rows.size] == own_rows
-  for at, was_marked in earlier.marks { expect marks[at] or not was_marked }
+  for at, was_marked in earlier.marks { expect later.marks[at] or not was_marked }
 
   expect card.rows[own_rows.size..].all(row => row.choice == 0 and not row.has_nothing_to_learn)
   totals = Totals.for_job(card)
