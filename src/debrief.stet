@@ -77,9 +77,7 @@ fn direct_cost(machine: Machine, hole: HoleId) -> Cost {
   claim result.parts == machine.count_in_the_way(hole)
 
   var total = cost_of(machine, :fit(hole))
-  for at, part in machine.part_ids() {
-    invariant total.parts == range_list(0, at).count(done => machine.is_in_the_way(done, hole))
-
+  for part in machine.part_ids() {
     if machine.holes_under(part, [hole]).has(hole) {
       total = total.plus(cost_of(machine, :take_off(part))).plus(cost_of(machine, :put_on(part)))
     }

@@ -60,14 +60,10 @@ fn needs_rebuilding(evidence: Evidence) -> Bool {
 // Returns the move that puts back the lowest part that has to go on now, if there is one.
 fn rebuilding(evidence: Evidence) -> List<Move> {
   proved require needs_rebuilding(evidence)
-  claim result.is_empty() == evidence.bench.is_finished() by { something_has_to_go_back(evidence) }
+  claim result.is_empty() == evidence.bench.is_finished()
   claim every move in result { move is :put_on(_) and evidence.bench.allows(move) }
 
   for part in reverse 0..evidence.bench.is_off.size {
-    invariant every lower in part..evidence.bench.is_off.size {
-      not has_to_go_back(evidence, lower)
-    }
-
     if is_due_back(evidence, part) {
       proof lowest_can_go_back(evidence, part)
       return [:put_on(part)]

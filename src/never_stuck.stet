@@ -11,24 +11,6 @@ spec fn has_to_go_back(evidence: Evidence, part: PartId) -> Bool {
     })
 }
 
-proof fn something_has_to_go_back(evidence: Evidence) {
-  spec bench = evidence.bench
-
-  require needs_rebuilding(evidence)
-
-  claim bench.is_finished() or any part in 0..bench.is_off.size { has_to_go_back(evidence, part) }
-
-  prove every hole in evidence.suspects {
-    if bench.is_off[bench.machine.holes[hole].part] {
-      has_to_go_back(evidence, bench.machine.holes[hole].part)
-    }
-  }
-
-  prove every part in 0..bench.is_off.size {
-    if bench.is_screw_fitted and bench.is_off[part] { has_to_go_back(evidence, part) }
-  }
-}
-
 // A gap under the lowest part that has to go back would be a lower one, so there's no gap.
 proof fn lowest_can_go_back(evidence: Evidence, part: PartId) {
   spec bench = evidence.bench
@@ -37,10 +19,6 @@ proof fn lowest_can_go_back(evidence: Evidence, part: PartId) {
   require every lower in part + 1..bench.is_off.size { not has_to_go_back(evidence, lower) }
 
   claim bench.allows(:put_on(part))
-
-  prove every lower in 0..bench.is_off.size {
-    if bench.machine.covers(part, lower) and bench.is_off[lower] { has_to_go_back(evidence, lower) }
-  }
 }
 
 // Says that a part can come off, has no suspect of its own, and is in the way of one.

@@ -109,11 +109,6 @@ pub proof fn one_unmarked_for_each_in_the_way(
   claim count_unmarked(marks, rows) == machine.count_in_the_way(hole)
 
   one_unmarked_for_each_lifted(marks, rows, latest, hole)
-  count_same(
-    range_list(0, machine.parts.size),
-    part => machine.is_in_the_way(part, hole) and has_removal(rows, part),
-    part => machine.is_in_the_way(part, hole),
-  )
 }
 
 // Counts the removals that don't have the remark.
