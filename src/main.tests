@@ -46,7 +46,7 @@ test "a wrong option is refused" with scenarios {
   })
 }
 
-test "the job in README.md" with scenarios {
+test "a lucky player beats the mechanic" with scenarios {
   with_game(() => {
     played = run_command("--job 5 --difficulty easy", input: "off B\nrock\nfit E1\nclose\n")
     expect played.stdout.contains("E gasket      thud   .     E1    E2     B cup shelf\n")
@@ -106,4 +106,14 @@ test "a job can be finished without close" with scenarios {
 
 test "the job after the last number is the first" with scenarios {
   expect_transcript("-j 9223372036854775807 -d easy", last_number)
+}
+
+const readme: Str = embed "../README.md"
+
+// Its indented lines are a command and then that game's transcript.
+test "the job in README.md runs as shown" with scenarios {
+  example = readme.split_text("\n\n").filter(block => block.starts_with("    "))
+  arguments = example[0].strip_prefix("    $ tmp/main ") else panic("the command comes first")
+  transcript = example[1..].join("\n\n").trim_start().replace("\n    ", "\n")
+  expect_transcript(arguments, "{transcript}\n\n")
 }
