@@ -145,6 +145,7 @@ that, but after you finish or give up, every spare removal has it.
   in place. The possible holes are just those that fit what you've seen and heard.
 - **Nobody peeks.** Only a move's result and `give up` tell you anything new about the empty hole. A
   hint or a review doesn't, and the mechanic's replay starts with nothing known and follows the hints.
+  A job's number does decide its answer, but once the job has started the game uses it only as a label.
 - **The hints finish the job,** from wherever you've got to, and each is a move that you can make.
 - **A review adds up.** Par plus choices plus luck is exactly the last forecast, which is the number
   of parts that you took off once the screw is in. When a move is scored, its choice depends only on
